@@ -1,0 +1,18 @@
+// Short ways to write the values that the rules' tests need.
+import time { Date }
+import ./skill { Skill }
+import ./supper { Outcome, Supper }
+
+pub fn february(day: Int) -> Date { Date.of(2027, 2, day) else panic("February has no such day") }
+
+pub fn tried(day: Int, skills: List<Skill>, outcome: Outcome, trouble: Skill? = none) -> Supper {
+  Supper {
+    id: "{day}",
+    day: february(day),
+    dish_id: "dish",
+    dish_name: "Dish",
+    skills,
+    outcome,
+    trouble,
+  }
+}
