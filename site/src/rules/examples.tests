@@ -1,5 +1,6 @@
 // Short ways to write the values that the rules' tests need.
 import time { Date }
+import ./dish { Dish }
 import ./skill { Skill }
 import ./supper { Outcome, Supper }
 
@@ -14,5 +15,17 @@ pub fn tried(day: Int, skills: List<Skill>, outcome: Outcome, trouble: Skill? = 
     skills,
     outcome,
     trouble,
+  }
+}
+
+pub fn dish_of(id: Str, skills: List<Skill>) -> Dish { Dish { id, name: id, skills } }
+
+pub fn made(day: Int, what: Dish, outcome: Outcome = :well, note: Str = "") -> Supper {
+  Supper {
+    ..tried(day, what.skills, outcome),
+    id: "{what.id}-{day}",
+    dish_id: what.id,
+    dish_name: what.name,
+    note,
   }
 }

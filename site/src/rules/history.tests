@@ -1,0 +1,24 @@
+import ./examples { dish_of, february, made }
+
+test "the last note is from the latest day, whenever it was written" {
+  soup = dish_of("soup", [])
+  suppers = [
+    made(5, soup, note: "Less salt"),
+    made(5, soup, note: "Much less salt"),
+    made(2, soup, note: "More salt"),
+    made(8, soup),
+    made(9, dish_of("toast", []), note: "Watch it"),
+  ]
+  expect last_noted(suppers, "soup")?.note == "Much less salt"
+  expect last_noted(suppers, "stew") is none
+  expect last_made(suppers, "soup") == february(8)
+  expect newest_first(suppers).map(supper => supper.note)
+    == ["Watch it", "", "Much less salt", "Less salt", "More salt"]
+}
+
+test "a dish first went well on the earliest day that it did" {
+  soup = dish_of("soup", [])
+  suppers = [made(1, soup, outcome: :so_so), made(6, soup), made(4, soup)]
+  expect first_went_well(suppers, "soup") == february(4)
+  expect first_went_well(suppers[..1], "soup") is none
+}
