@@ -1,0 +1,47 @@
+// A dish with all that's shown about it. The book's recipes and his own cards have the same shape.
+import json { Json }
+import ./dish { Dish }
+
+pub type Picture =
+  | card
+  | boiled_eggs
+  | noodles
+  | salad
+  | fried_egg
+  | sandwich
+  | baked_potato
+  | hash
+  | salmon
+  | ham_and_mash
+  | red_soup
+  | rice
+  | omelet
+  | pancakes
+  | sausages
+  | drumsticks
+  | macaroni
+  | casserole
+  | tart
+  | green_soup
+  | chop
+  | spaghetti
+  | sausages_and_mash
+  | quiche
+  | stew
+  | lattice_pie
+  | potato_pie
+  | roast_chicken
+  | pot_pie
+  | pot_roast
+
+pub Picture is Json
+
+pub data Recipe is Json {
+  dish: Dish,
+  picture: Picture = :card,
+  // Both of these are free text, as they are on a card: "About an hour" and "Ruth".
+  takes: Text = "",
+  author: Text = "",
+  ingredients: List<Text> = [],
+  method: List<Text> = [],
+}
