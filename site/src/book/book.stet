@@ -3,10 +3,13 @@
 import ../rules/dish { Dish }
 import ../rules/recipe { Recipe }
 import ../rules/skill { Skill }
+import ./bigger_dishes
 import ./first_dishes
 import ./second_dishes
 
-pub const recipes: List<Recipe> = first_dishes.recipes + second_dishes.recipes
+pub const recipes: List<Recipe> =
+  first_dishes.recipes + second_dishes.recipes + bigger_dishes.recipes
+
 pub const dishes: List<Dish> = recipes.map(recipe => recipe.dish)
 
 test "no two dishes share an id or a name" {
