@@ -1,0 +1,60 @@
+import ../book/book
+import ./examples { dish_of }
+
+fn names(path: List<Step>?) -> List<Text> {
+  (path else panic("there's no path")).map(step => "{step.dish.id}: {step.teaches.name}")
+}
+
+// The length of the shortest path, by trying every dish at every turn.
+fn fewest_steps(goal: Dish, shown: [Skill]) -> Int {
+  var reached = Set.of([Skill.all.filter(skill => shown.has(skill))])
+  for count in 0..Skill.all.size {
+    var next = Set<List<Skill>>()
+    for known in reached {
+      if goal.skills.count(skill => not known.has(skill)) <= 1 { return count }
+      for dish in book.dishes {
+        if dish.skills.size <= goal.skills.size
+            and dish.skills.count(skill => not known.has(skill)) == 1 {
+          next.add(Skill.all.filter(skill => known.has(skill) or dish.skills.has(skill)))
+        }
+      }
+    }
+
+    reached = next
+  }
+
+  panic("the book has no way to this dish")
+}
+
+test "the path to shepherd's pie builds up its skills one at a time" {
+  pie = book.dishes.first_where(dish => dish.id == "shepherds-pie") else panic("it's in the book")
+  expect names(path_to(pie, book.dishes, [])) == [
+    "boiled-eggs: boiling",
+    "chopped-salad: chopping",
+    "baked-salmon: oven",
+    "ham-and-mash: mashing",
+    "leek-soup: simmering",
+  ]
+}
+
+test "a path goes by way of a skill that the goal doesn't need, if it must" {
+  goal = dish_of("goal", [:browning, :pastry])
+  expect names(path_to(goal, book.dishes, [])) == ["fried-egg: frying", "sausages: browning"]
+  expect names(path_to(goal, book.dishes, [:oven])) == ["tomato-tart: pastry"]
+}
+
+test "there's no path if no dish teaches what's needed" {
+  expect path_to(dish_of("goal", [:sauce, :pastry]), [dish_of("eggs", [:boiling])], []) is none
+}
+
+test "the book has a path to any card, and it's as short as can be" (
+  needs: Set<Skill>,
+  shown: Set<Skill>,
+) {
+  goal = dish_of("goal", needs.keys())
+  expect path_to(goal, book.dishes, shown.keys())?.size == fewest_steps(goal, shown.keys())
+}
+
+test "a card that needs every skill is eleven dishes away" {
+  expect names(path_to(dish_of("feast", Skill.all.list()), book.dishes, [])).size == 11
+}
