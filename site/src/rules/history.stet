@@ -32,8 +32,14 @@ pub fn last_noted(suppers: [Supper], dish_id: Str) -> Supper? {
   suppers[try latest]
 }
 
-pub fn last_made(suppers: [Supper], dish_id: Str) -> Date? {
-  suppers.filter(supper => supper.dish_id == dish_id).map(supper => supper.day).max()
+// Of two suppers on one day, the later is the one that was written later.
+pub fn latest(suppers: [Supper]) -> Supper? {
+  day = try suppers.map(supper => supper.day).max()
+  suppers.last_where(supper => supper.day == day)
+}
+
+pub fn last_time(suppers: [Supper], dish_id: Str) -> Supper? {
+  latest(suppers.filter(supper => supper.dish_id == dish_id))
 }
 
 pub fn first_went_well(suppers: [Supper], dish_id: Str) -> Date? {

@@ -1,0 +1,82 @@
+// Chooses the dishes to suggest for a day.
+import time { Date }
+import ./dish { Dish }
+import ./history
+import ./progress
+import ./reason { Heading, Outlook, Reason }
+import ./skill { Skill }
+import ./supper { Supper }
+
+// A dish goes to the back of the line for this many days after he has made it.
+const days_of_rest = 2
+
+// Only this module can make a Suggestion, so whatever the page shows as one came from `suggest`.
+pub type Suggestion {
+  pub readonly dish: Dish,
+  pub readonly reason: Reason,
+  pub readonly new_skill: Skill?,
+  pub readonly last_noted: Supper?,
+  last_made: Date?,
+}
+
+// Returns every dish that's within reach, best first. If he has `chosen` one of them, it leads.
+pub fn suggest(
+  dishes: [Dish],
+  suppers: [Supper],
+  day: Date,
+  heading: Heading? = none,
+  chosen: Text? = none,
+) -> List<Suggestion> {
+  // A suggested dish needs at most one skill that he hasn't shown, and he's told which.
+  claim every suggestion in result {
+    every skill: Skill {
+      (suggestion.new_skill == skill)
+        == (suggestion.dish.skills.has(skill) and not progress.has_shown(suppers, skill))
+    }
+  }
+
+  // His last note comes with it.
+  claim every suggestion in result {
+    history.is_last_noted(suggestion.last_noted, suppers, suggestion.dish.id)
+  }
+
+  // However badly things have gone, he's offered something, as long as there's a one-skill dish.
+  claim every suggestion in result { dishes.has(suggestion.dish) }
+  claim if any dish in dishes { dish.skills.size <= 1 } { not result.is_empty() }
+
+  shown = progress.shown_skills(suppers)
+  outlook = Outlook(suppers, heading)
+  var found = List<Suggestion>()
+  for dish in dishes {
+    if not dish.is_within_reach(shown) { continue }
+    last_time = history.last_time(suppers, dish.id)
+    found.push(Suggestion {
+      dish,
+      reason: outlook.reason_for(dish, last_time),
+      new_skill: dish.new_skills(shown).first(),
+      last_noted: history.last_noted(suppers, dish.id),
+      last_made: last_time?.day,
+    })
+  }
+
+  best_first(found, outlook, day).sorted_by(suggestion => suggestion.dish.id != chosen)
+}
+
+// The reasons take turns, so that the first few suggestions are a real choice. Within one reason,
+// the dish that he has gone longest without comes first, and then the simplest.
+fn best_first(found: [Suggestion], outlook: Outlook, day: Date) -> List<Suggestion> {
+  claim is_permutation(result, found)
+
+  ranked =
+    found.sorted_by(it => (outlook.priority(it.reason), -it.days_without(day), it.dish.skills.size))
+  ranked.sorted_by(it => {
+    rivals = ranked.filter(other => outlook.priority(other.reason) == outlook.priority(it.reason))
+    turn = rivals.find(it) else panic("a suggestion is among its own rivals")
+    (it.days_without(day) <= days_of_rest, turn)
+  })
+}
+
+fn Suggestion.days_without(self, day: Date) -> Int {
+  made = @last_made else return Int.max_value()
+  day.day_number() - made.day_number()
+}

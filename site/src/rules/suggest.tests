@@ -1,0 +1,65 @@
+import ./examples { dish_of, february, made }
+
+const eggs = dish_of("eggs", [:boiling])
+const pasta = dish_of("pasta", [:boiling])
+const salad = dish_of("salad", [:chopping])
+const toast = dish_of("toast", [:frying])
+const mash = dish_of("mash", [:boiling, :mashing])
+const pie = dish_of("pie", [:boiling, :mashing, :oven])
+const menu: List<Dish> = [pie, mash, eggs, pasta, salad, toast]
+
+fn offered(suggestions: [Suggestion]) -> List<(Text, Reason)> {
+  suggestions.map(suggestion => (suggestion.dish.id, suggestion.reason))
+}
+
+test "a beginner is offered only dishes with one skill" {
+  expect suggest(menu, [], february(1)).map(it => it.dish) == [eggs, pasta, salad, toast]
+}
+
+test "a new skill comes first, the reasons take turns, and last night's dish comes last" {
+  expect offered(suggest(menu, [made(1, eggs)], february(2))) == [
+    ("salad", :new_skill), ("pasta", :firm_up(:boiling)), ("toast", :new_skill),
+    ("mash", :new_skill), ("eggs", :firm_up(:boiling)),
+  ]
+}
+
+test "the next dish on the path comes before other new skills" {
+  heading = Heading { goal_id: "pie", next_id: "mash" }
+  expect offered(suggest(menu, [made(1, eggs)], february(2), heading: heading))[0]
+    == ("mash", :on_the_path)
+}
+
+test "a step that didn't work is offered again after two days' rest" {
+  heading = Heading { goal_id: "pie", next_id: "mash" }
+  suppers = [made(1, eggs), made(2, mash, outcome: :so_so)]
+  expect suggest(menu, suppers, february(4), heading: heading)[0].dish == salad
+  expect suggest(menu, suppers, february(5), heading: heading)[0].dish == mash
+}
+
+test "a bad night is followed by something that has gone well" {
+  suppers = [made(1, eggs), made(5, mash, outcome: :badly)]
+  expect offered(suggest(menu, suppers, february(6)))[0] == ("eggs", :comfort)
+}
+
+test "a skill that has gone wrong twice running is practiced" {
+  suppers = [made(1, eggs), made(2, eggs, outcome: :badly), made(3, eggs, outcome: :badly)]
+  expect offered(suggest(menu, suppers, february(4)))[0] == ("pasta", :practice(:boiling))
+}
+
+test "with three skills in the air, a new one is followed by a breather" {
+  var suppers = [made(1, eggs), made(2, salad), made(3, toast)].list()
+  expect offered(suggest(menu, suppers, february(4)))[0] == ("pasta", :firm_up(:boiling))
+  suppers.push(made(4, pasta))
+  expect offered(suggest(menu, suppers, february(5)))[0] == ("mash", :new_skill)
+}
+
+test "with nothing left to learn, a new dish comes before an old one" {
+  suppers = [made(1, eggs), made(2, eggs), made(3, eggs)]
+  expect offered(suggest([eggs, pasta], suppers, february(9)))
+    == [("pasta", :new_dish), ("eggs", :again)]
+}
+
+test "his own choice leads, unless it's out of reach" {
+  expect suggest(menu, [], february(1), chosen: "toast")[0].dish == toast
+  expect suggest(menu, [], february(1), chosen: "pie")[0].dish == eggs
+}
