@@ -1,0 +1,80 @@
+// Everything that's saved, and the ways in which it can change.
+import json { Json }
+import time { Date }
+import ./progress
+import ./recipe { Recipe }
+import ./skill { Skill }
+import ./supper { Supper }
+
+// A suggestion that he picked for a day, in place of the page's first.
+pub data Choice is Json { dish_id: Text, day: Date }
+
+pub type Diary {
+  // These are in the order that they were written.
+  pub readonly suppers: List<Supper>,
+  pub readonly cards: List<Recipe>,
+  pub missed_id: Text? = none,
+  pub choice: Choice? = none,
+}
+
+pub Diary is Json
+
+pub data DayHasNotCome {}
+
+pub fn Diary.new() -> Diary { Diary { suppers: [], cards: [] } }
+
+// Adds a supper, or corrects the one that has its id. A day that hasn't come is refused, since it
+// would let one evening count as several.
+pub fn Diary.write(edit self, supper: Supper, today: Date) {
+  spec is_new = every other in old @suppers { other.id != supper.id }
+  claim fails == (supper.day > today)
+  claim if fails { identical(self, old self) } else { @suppers.has(supper) }
+  claim every other in old @suppers { other.id == supper.id or @suppers.has(other) }
+
+  // However a new supper went, it takes no skill away.
+  claim every skill: Skill {
+    if is_new and progress.has_three_good_days(old @suppers, skill) {
+      progress.has_three_good_days(@suppers, skill)
+    }
+  }
+
+  if supper.day > today { fail DayHasNotCome {} }
+  match @suppers.find_where(other => other.id == supper.id) {
+    some(at) => @suppers[at] = supper
+    none => @suppers.push(supper)
+  }
+}
+
+pub fn Diary.remove_supper(edit self, id: Str) {
+  claim @suppers == (old @suppers).filter(supper => supper.id != id)
+
+  @suppers.retain(supper => supper.id != id)
+}
+
+// Adds a card, or replaces the one that has its id.
+pub fn Diary.save_card(edit self, card: Recipe) {
+  claim @cards.has(card) and @suppers == old @suppers
+
+  match @cards.find_where(other => other.dish.id == card.dish.id) {
+    some(at) => @cards[at] = card
+    none => @cards.push(card)
+  }
+}
+
+pub fn Diary.remove_card(edit self, id: Str) {
+  claim @suppers == old @suppers
+
+  @cards.retain(card => card.dish.id != id)
+  if @missed_id == id { @missed_id = none }
+}
+
+// The day to suggest a dish for: today, until today's supper has been written down.
+pub fn Diary.next_supper_day(self, today: Date) -> Date {
+  if @suppers.any(supper => supper.day == today) { today.plus_days(1) else today } else { today }
+}
+
+// A choice stands until he next cooks, since he may have shopped for it.
+pub fn Diary.chosen_id(self) -> Text? {
+  choice = try @choice
+  if @suppers.any(supper => supper.day >= choice.day) { none } else { choice.dish_id }
+}

@@ -1,0 +1,39 @@
+import ./examples { dish_of, february, made }
+
+const soup = dish_of("soup", [:simmering])
+
+test "a supper can't be written for a day that hasn't come" {
+  var diary = Diary()
+  expect diary.write(made(3, soup), february(2)) fails DayHasNotCome {}
+  diary.write(made(2, soup), february(2))
+  expect diary.next_supper_day(february(2)) == february(3)
+  expect diary.next_supper_day(february(3)) == february(3)
+}
+
+test "writing a supper again corrects it in its place" {
+  var diary = Diary()
+  for supper in [made(1, soup), made(2, soup), made(1, soup, note: "Salt")] {
+    diary.write(supper, february(9))
+  }
+
+  expect diary.suppers.map(supper => supper.note) == ["Salt", ""]
+}
+
+test "removing a card keeps its suppers, and ends the path to it" {
+  var diary = Diary()
+  diary.save_card(Recipe { dish: soup })
+  diary.missed_id = "soup"
+  diary.write(made(1, soup), february(1))
+  diary.remove_card("soup")
+  expect diary.cards.is_empty() and diary.missed_id is none
+  expect progress.shown_skills(diary.suppers) == [:simmering]
+}
+
+test "a choice outlasts a supper that's written late, but not the next one" {
+  var diary = Diary()
+  diary.choice = Choice { dish_id: "stew", day: february(5) }
+  diary.write(made(4, soup), february(5))
+  expect diary.chosen_id() == "stew"
+  diary.write(made(5, soup), february(5))
+  expect diary.chosen_id() is none
+}
