@@ -1,13 +1,6 @@
-import ./book/book
-import ./pictures/dish_picture { DishPicture }
+// One New Dish Diary. Each screen has its own address, and is drawn inside the Frame.
+import calls { CallError }
+import ./screens/frame { Frame, NotFound }
+import ./screens/today
 
-view Page() {
-  <main class="flow">
-    <h1>"Dishes"</h1>
-    <ul class="tiles">
-      for recipe in book.recipes key recipe.dish.id {
-        <li><DishPicture picture={recipe.picture}/>{recipe.dish.name}</li>
-      }
-    </ul>
-  </main>
-}
+view UnknownAddress(error: CallError) at else in Frame { <NotFound/> }

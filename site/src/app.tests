@@ -1,5 +1,9 @@
-import test_tabs { css, open_tab }
+import test_tabs { open_tab }
 
-test "every dish in the book has a picture" with test_tabs {
-  expect open_tab("/").count(css("li .dish-picture")) == 29
+with test_tabs
+
+test "an unknown address leads back to today" {
+  tab = open_tab("/pantry")
+  tab.click("Go back to today")
+  expect tab.address() == "/"
 }

@@ -1,0 +1,27 @@
+// What surrounds every screen.
+import icons { Icon }
+import router
+import widgets/toasts
+
+pub view Frame(children: view()) {
+  <div class="shell">
+    <header>
+      <a class="brand" href="/"><img src="/plate.svg" alt=""/>"One New Dish Diary"</a>
+      <nav>
+        <a href="/" aria-current={if is_under("") { "page" }}>
+          <Icon name={icons.utensils}/>"Today"
+        </a>
+      </nav>
+    </header>
+    <main class="flow">children()</main>
+    <toasts.ToastList/>
+  </div>
+}
+
+fn is_under(section: Str) -> Bool { (router.segments().first() else "") == section }
+
+pub view NotFound() {
+  <title>"Not found"</title>
+  <h1>"That page isn't in the diary"</h1>
+  <p><a href="/">"Go back to today"</a></p>
+}

@@ -1,0 +1,29 @@
+// The first screen: what to cook next, and the way in to writing down a supper.
+import locale
+import ../parts/suggestions { Suggestions }
+import ../state/calendar
+import ../state/kitchen
+import ./frame { Frame }
+
+view Today() at "/" in Frame {
+  <title>"One New Dish Diary"</title>
+  <header>
+    <hgroup>
+      <h1>
+        if kitchen.suppers.is_empty() {
+          "Learn to cook, one supper at a time"
+        } else {
+          "What's for supper?"
+        }
+      </h1>
+      <p>
+        if kitchen.suppers.is_empty() {
+          "Cook something, say how it went, and the diary will suggest the next small step."
+        } else {
+          {locale.date(calendar.today, :full)}
+        }
+      </p>
+    </hgroup>
+  </header>
+  <Suggestions/>
+}

@@ -1,0 +1,39 @@
+import test_tabs { css, open_tab }
+import ./visits { cooked, open_diary }
+
+with test_tabs
+
+test "the first visit suggests three dishes, with one skill each" {
+  tab = open_tab("/")
+  expect tab.texts(css(".best h2, .other h3"))
+    == ["Boiled eggs and toast", "Buttered spaghetti", "Ham and cheese salad"]
+  expect tab.texts(css(".lesson strong, .other p"))
+    == ["One new skill: boiling.", "One new skill: boiling.", "One new skill: chopping."]
+  expect tab.attribute(css(".best .dish-picture"), "data-picture") == "boiled_eggs"
+}
+
+test "a suggested repeat has his last note beside it" {
+  tab = open_diary("/", [
+    cooked(3, "fried-egg", note: "Use the lid"),
+    cooked(1, "fried-egg", note: "Less heat"),
+    cooked(5, "fried-egg"),
+    cooked(28, "omelet", outcome: :badly, note: "It stuck"),
+  ])
+  expect tab.texts(css(".best h2")) == ["Fried egg on toast"]
+  expect tab.has_text(css(".reason"), "off night") and tab.count(css(".lesson")) == 0
+  expect tab.texts(css(".best figcaption, .best blockquote"))
+    == ["Your note from Feb 3, 2027", "Use the lid"]
+
+  // The note follows the dish when it drops to second place.
+  tab.click("Make this instead: Boiled eggs and toast")
+  expect tab.texts(css(".other blockquote")) == ["Use the lid"]
+  expect tab.count(css(".best blockquote")) == 0
+}
+
+test "the dish that he picks is still there after a reload" {
+  tab = open_tab("/")
+  tab.click("Make this instead: Ham and cheese salad")
+  expect tab.is_focused(css(".best"))
+  tab.reload()
+  expect tab.texts(css(".best h2")) == ["Ham and cheese salad"]
+}

@@ -1,0 +1,24 @@
+// Opens the page on a diary that's already been written in. The page's today is March 1, 2027.
+import json
+import test_tabs { BrowserTab, open_tab }
+import ../book/book
+import ../rules/diary { Diary }
+import ../rules/examples
+import ../rules/supper { Outcome, Supper }
+
+// A supper from the book, on a day in February.
+pub fn cooked(day: Int, dish_id: Str, outcome: Outcome = :well, note: Str = "") -> Supper {
+  dish = book.dishes.first_where(it => it.id == dish_id) else panic("that isn't in the book")
+  examples.made(day, dish, outcome: outcome, note: note)
+}
+
+pub fn open_diary(address: Str, suppers: [Supper], missed_id: Text? = none) -> BrowserTab {
+  var written = Diary()
+  for supper in suppers { written.write(supper, supper.day) }
+  written.missed_id = missed_id
+
+  tab = open_tab("/")
+  tab.store(:unsent, "diary", json.encode(written))
+  tab.visit(address)
+  tab
+}

@@ -1,0 +1,30 @@
+// The diary as it's saved in the browser, and all that follows from it. The screens read it here,
+// and can change it only by these functions.
+import storage
+import ../book/book
+import ../rules/diary { Choice, Diary }
+import ../rules/recipe { Picture, Recipe }
+import ../rules/suggest
+import ./calendar
+
+// This area outlasts a crash of the browser.
+live store = storage.slot("diary", Diary(), area: :unsent)
+
+pub live current = @store.value
+pub live suppers = @current.suppers
+pub live recipes = @current.cards + book.recipes
+pub live dishes = @recipes.map(recipe => recipe.dish)
+pub live next_day = @current.next_supper_day(calendar.today)
+pub live suggestions = suggest.suggest(@dishes, @suppers, @next_day, chosen: @current.chosen_id())
+
+pub fn recipe_for(dish_id: Str) -> Recipe? {
+  @recipes.first_where(recipe => recipe.dish.id == dish_id)
+}
+
+// A supper can outlast its recipe card.
+pub fn picture_for(dish_id: Str) -> Picture { recipe_for(dish_id)?.picture else :card }
+
+pub fn choose(dish_id: Str) {
+  choice = Choice { dish_id, day: @next_day }
+  @store.change(it => it.choice = choice)
+}
