@@ -21,10 +21,12 @@
 h1 { font-size: clamp(2rem, 5vw, 2.75rem) }
 h2 { font-size: 1.7rem }
 h3 { font-size: 1.35rem }
-h1, h2, h3 { font-weight: 600; letter-spacing: 0; line-height: 1.15 }
+h1, h2, h3 { font-family: var(--font-heading); font-weight: 600; letter-spacing: 0; line-height: 1.15 }
 small { font-size: 1rem }
 main { overflow-wrap: anywhere }
 main.flow { max-width: 70rem }
+main :is(button, .button, select, input[type="date"], input[type="search"], input[type="text"]) { min-height: 3rem }
+::placeholder { font-style: italic }
 
 .sheet {
   background: var(--card);
@@ -58,3 +60,27 @@ main.flow { max-width: 70rem }
     repeating-linear-gradient(0deg, #5f8bbd38 0 1.5rem, transparent 0 3rem),
     repeating-linear-gradient(90deg, #5f8bbd38 0 1.5rem, transparent 0 3rem);
 }
+
+/* A form is a few questions, each with large answers to tap. */
+.form-width { width: 100%; max-width: 48rem; margin-inline: auto }
+form.sheet { gap: 2rem }
+form.sheet input[type="date"] { max-width: 14rem }
+.question { display: grid; gap: 1rem; min-width: 0 }
+.question legend, .asks { font: 600 1.45rem var(--font-heading) }
+.question legend { margin-bottom: 0.6rem; padding: 0 }
+.options { display: grid; grid-template-columns: repeat(auto-fill, minmax(min(13rem, 100%), 1fr)); gap: 0.7rem }
+
+.option {
+  display: flex;
+  align-items: center;
+  gap: 0.6rem;
+  padding: 0.8rem;
+  border: 2px solid var(--line);
+  border-radius: var(--radius);
+  cursor: pointer;
+  --picture-size: 3.5rem;
+}
+
+.option input { flex: none; margin: 0 }
+.option:hover { border-color: var(--primary-text) }
+.option:has(:checked) { border-color: var(--primary-text); background: var(--blue-wash) }

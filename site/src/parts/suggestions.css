@@ -7,6 +7,7 @@
   scroll-margin: 6rem;
 }
 
+.best > div { margin: 0 }
 .best h2 { font-size: clamp(1.8rem, 4vw, 2.4rem); margin-block: 0.2rem }
 .words { padding: clamp(1rem, 3vw, 2rem); justify-content: center; --gap: 1rem }
 .takes { display: flex; align-items: center; gap: 0.4rem }

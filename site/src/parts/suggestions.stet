@@ -82,6 +82,7 @@ fn explain(suggestion: Suggestion) -> Text {
     :practice(skill) => "{skill.label} has been tricky lately. This is a chance to practice it, with nothing new to learn."
     :missed => "This is the one you've been working toward. You're ready to try it."
     :on_the_path => "This is your next step toward the dish you miss."
+    :new_skill if kitchen.suppers.is_empty() => "A good place to start."
     :new_skill => "This is just one step further."
     :firm_up(skill) => "Nothing new to learn. Another good day will help {skill.phrase} take hold."
     :new_dish => "A new dish, made with skills you can depend on."

@@ -1,4 +1,5 @@
 // The first screen: what to cook next, and the way in to writing down a supper.
+import icons { Icon }
 import locale
 import ../parts/suggestions { Suggestions }
 import ../state/calendar
@@ -24,6 +25,7 @@ view Today() at "/" in Frame {
         }
       </p>
     </hgroup>
+    <a class="button primary" href="/supper"><Icon name={icons.pen_line}/>"Write down a supper"</a>
   </header>
   <Suggestions/>
 }

@@ -22,3 +22,16 @@ pub fn open_diary(address: Str, suppers: [Supper], missed_id: Text? = none) -> B
   tab.visit(address)
   tab
 }
+
+pub fn saved(tab: BrowserTab) -> Diary {
+  text = tab.stored(:unsent, "diary") else return Diary()
+  json.try_decode<Diary>(text) else panic("the saved diary can't be read")
+}
+
+pub fn write_down(tab: BrowserTab, dish_name: Str, outcome: Str, note: Str = "") {
+  tab.visit("/supper")
+  tab.type("Or pick from all the dishes", dish_name)
+  tab.click(outcome)
+  tab.type("A note for next time", note)
+  tab.click("Save in the diary")
+}

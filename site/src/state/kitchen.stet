@@ -5,6 +5,7 @@ import ../book/book
 import ../rules/diary { Choice, Diary }
 import ../rules/recipe { Picture, Recipe }
 import ../rules/suggest
+import ../rules/supper { Supper }
 import ./calendar
 
 // This area outlasts a crash of the browser.
@@ -27,4 +28,10 @@ pub fn picture_for(dish_id: Str) -> Picture { recipe_for(dish_id)?.picture else 
 pub fn choose(dish_id: Str) {
   choice = Choice { dish_id, day: @next_day }
   @store.change(it => it.choice = choice)
+}
+
+// Fails if the supper's day hasn't come.
+pub fn write(entry: Supper) {
+  today = calendar.today
+  @store.change(it => it.write(entry, today))
 }

@@ -1,0 +1,154 @@
+// Writing down a supper.
+import icons { Icon }
+import page
+import router
+import time { Date }
+import unicode
+import widgets/toasts
+import ../parts/dish_picker { DishPicker }
+import ../rules/dish { Dish }
+import ../rules/skill { Skill }
+import ../rules/supper { Outcome, Supper }
+import ../state/calendar
+import ../state/kitchen
+import ./frame { Frame }
+
+view NewSupper(made: Text = "") at "/supper" in Frame {
+  <title>"Write down a supper"</title>
+  <h1 class="form-width">"Write down a supper"</h1>
+  <SupperForm
+    first_pick={kitchen.recipe_for(made)?.dish.id else ""}
+    likely={kitchen.suggestions.first_items(3).map(suggestion => suggestion.dish)}
+    dishes={kitchen.dishes}
+    back="/"
+  />
+}
+
+view SupperForm(first_pick: Text, likely: List<Dish>, dishes: List<Dish>, back: Href) {
+  // The id is fixed when the form opens, so that saving twice can't make two suppers.
+  var id = page.uuid()
+  var dish_id = first_pick
+  var outcome: Outcome? = none
+  var blamed: Skill? = none
+  var note = ""
+  var day: Date? = calendar.today
+  var has_tried_saving = false
+  var is_changed = false
+
+  live picked = dishes.first_where(it => it.id == @dish_id)
+  live suspects = if @outcome is some(:so_so | :badly) { @picked?.skills else [] } else { [] }
+
+  // He may have blamed a skill, and then changed the dish or how it went.
+  live trouble = @suspects.first_where(suspect => suspect == @blamed)
+
+  live problem: Text? = if @picked is none {
+    "Pick the dish that you made."
+  } else if @outcome is none {
+    "Say how it went."
+  } else if @day is some(day) {
+    if day > calendar.today { "That day hasn't come yet." } else { none }
+  } else {
+    "Say which day it was."
+  }
+
+  task keep_his_words {
+    run while @is_changed
+    await router.ask_before_leaving("Leave without saving this supper?")
+  }
+
+  fn entry() -> Supper? {
+    made = try @picked
+    Supper {
+      id: @id,
+      day: try @day,
+      dish_id: made.id,
+      dish_name: made.name,
+      skills: made.skills,
+      outcome: try @outcome,
+      trouble: @trouble,
+      note: unicode.trim(@note),
+    }
+  }
+
+  fn save() {
+    // If it can't be saved, `problem` says why.
+    @has_tried_saving = true
+    kitchen.write(entry() else return) catch _ { return }
+    toasts.show("It's in the diary.", kind: :success)
+    router.replace(back)
+  }
+
+  <form class="sheet form-width" novalidate on.input={@is_changed = true} on.submit={save()}>
+    <DishPicker picked_id={edit @dish_id} likely={likely} all={dishes}/>
+    <OutcomePicker outcome={edit @outcome}/>
+    if not @suspects.is_empty() {
+      <TroublePicker suspects={@suspects} trouble={@trouble} on.pick={@blamed = value}/>
+    }
+    <label>
+      <span class="asks">"A note for next time"</span>
+      <textarea
+        rows="3"
+        placeholder="For example: start the potatoes first"
+        value={edit @note}
+      ></textarea>
+    </label>
+    <label>
+      <span class="asks">"Which day was it?"</span>
+      <input type="date" max="{calendar.today}" value={edit @day}/>
+    </label>
+    if @has_tried_saving and @problem is some(problem) {
+      <p class="alert danger" role="alert">{problem}</p>
+    }
+    <footer>
+      <a class="button" href={back}>"Cancel"</a>
+      <button class="primary">"Save in the diary"</button>
+    </footer>
+  </form>
+}
+
+view OutcomePicker(edit outcome: Outcome?) {
+  <fieldset class="question">
+    <legend>"How did it go?"</legend>
+    <div class="options">
+      for option in Outcome.all {
+        <label class="option">
+          <input
+            type="radio"
+            name="outcome"
+            checked={@outcome == option}
+            on.change={@outcome = option}
+          />
+          match option {
+            :well => <Icon name={icons.smile}/>
+            :so_so => <Icon name={icons.meh}/>
+            :badly => <Icon name={icons.frown}/>
+          }
+          {option.label}
+        </label>
+      }
+    </div>
+  </fieldset>
+}
+
+view TroublePicker(suspects: [Skill], trouble: Skill?, on.pick: Skill?) {
+  <fieldset class="question">
+    <legend>"Was one part the trouble?"</legend>
+    <div class="options">
+      for suspect in suspects {
+        <label class="option">
+          <input
+            type="radio"
+            name="trouble"
+            checked={trouble == suspect}
+            on.change={on.pick(suspect)}
+          />
+          {suspect.label}
+        </label>
+      }
+      <label class="option">
+        <input type="radio" name="trouble" checked={trouble is none} on.change={on.pick(none)}/>
+        "I couldn't say"
+      </label>
+    </div>
+  </fieldset>
+}
