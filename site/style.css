@@ -84,3 +84,13 @@ form.sheet input[type="date"] { max-width: 14rem }
 .option input { flex: none; margin: 0 }
 .option:hover { border-color: var(--primary-text) }
 .option:has(:checked) { border-color: var(--primary-text); background: var(--blue-wash) }
+
+.herb-pot { display: block; flex: none; width: var(--pot-width, 6.5rem); max-width: 100% }
+
+.sill {
+  display: flex;
+  justify-content: center;
+  padding-top: 0.75rem;
+  border-bottom: 0.7rem solid light-dark(#c9a273, #6f563a);
+  background: linear-gradient(light-dark(#dcebf5, #1d2938), light-dark(#f4f6ea, #2a3440));
+}

@@ -1,6 +1,7 @@
 // One New Dish Diary. Each screen has its own address, and is drawn inside the Frame.
 import calls { CallError }
 import ./screens/frame { Frame, NotFound }
+import ./screens/skills
 import ./screens/supper_form
 import ./screens/today
 

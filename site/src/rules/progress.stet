@@ -95,3 +95,11 @@ pub fn wants_practice(suppers: [Supper], skill: Skill) -> Bool {
   tries.any(supper => supper.is_success_at(skill))
     and tries.last_items(2).all(supper => supper.is_setback_at(skill))
 }
+
+// The skills that a day's successes moved up a stage, and the stage that each has reached.
+pub fn grown_on(suppers: [Supper], day: Date) -> List<(Skill, Stage)> {
+  other_days = suppers.filter(supper => supper.day != day)
+  shown_skills(suppers)
+    .filter(skill => stage(suppers, skill) != stage(other_days, skill))
+    .map(skill => (skill, stage(suppers, skill)))
+}

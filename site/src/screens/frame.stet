@@ -11,6 +11,9 @@ pub view Frame(children: view()) {
         <a href="/" aria-current={if is_under("") { "page" }}>
           <Icon name={icons.utensils}/>"Today"
         </a>
+        <a href="/skills" aria-current={if is_under("skills") { "page" }}>
+          <Icon name={icons.sprout}/>"Skills"
+        </a>
       </nav>
     </header>
     <main class="flow">children()</main>

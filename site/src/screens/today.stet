@@ -2,6 +2,7 @@
 import icons { Icon }
 import locale
 import ../parts/suggestions { Suggestions }
+import ../parts/tonight { Tonight }
 import ../state/calendar
 import ../state/kitchen
 import ./frame { Frame }
@@ -27,5 +28,6 @@ view Today() at "/" in Frame {
     </hgroup>
     <a class="button primary" href="/supper"><Icon name={icons.pen_line}/>"Write down a supper"</a>
   </header>
+  <Tonight/>
   <Suggestions/>
 }

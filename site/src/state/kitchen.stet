@@ -3,6 +3,7 @@
 import storage
 import ../book/book
 import ../rules/diary { Choice, Diary }
+import ../rules/progress
 import ../rules/recipe { Picture, Recipe }
 import ../rules/suggest
 import ../rules/supper { Supper }
@@ -13,6 +14,7 @@ live store = storage.slot("diary", Diary(), area: :unsent)
 
 pub live current = @store.value
 pub live suppers = @current.suppers
+pub live shown = progress.shown_skills(@suppers)
 pub live recipes = @current.cards + book.recipes
 pub live dishes = @recipes.map(recipe => recipe.dish)
 pub live next_day = @current.next_supper_day(calendar.today)
