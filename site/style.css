@@ -50,15 +50,39 @@ main :is(button, .button, select, input[type="date"], input[type="search"], inpu
   filter: drop-shadow(0 3px 3px #0003);
 }
 
-/* Two sets of see-through stripes cross to make gingham. */
-.tablecloth {
-  --picture-size: clamp(11rem, 26vw, 19rem);
+.lesson { padding: 0.8rem 1rem; border-radius: var(--radius); background: var(--leaf-wash) }
+.lesson strong { color: var(--leaf) }
+
+.tiles {
   display: grid;
-  place-items: center;
-  padding: 1.5rem;
-  background:
-    repeating-linear-gradient(0deg, #5f8bbd38 0 1.5rem, transparent 0 3rem),
-    repeating-linear-gradient(90deg, #5f8bbd38 0 1.5rem, transparent 0 3rem);
+  grid-template-columns: repeat(auto-fill, minmax(9.5rem, 1fr));
+  gap: 0.5rem;
+  padding: 0;
+  list-style: none;
+}
+
+.tiles li { margin: 0 }
+
+.tile {
+  --picture-size: 7.5rem;
+  display: flex;
+  flex-direction: column;
+  align-items: center;
+  width: 100%;
+  height: 100%;
+  padding: 0.7rem 0.4rem;
+  border-radius: var(--radius);
+  color: inherit;
+  text-align: center;
+  text-decoration: none;
+}
+
+.tile:hover { background: var(--blue-wash) }
+.tile strong { margin-block: 0.5rem 0.2rem; font: 600 1.2rem/1.15 var(--font-heading) }
+.tile small { color: var(--muted-foreground) }
+
+@media print {
+  .actions { display: none }
 }
 
 /* A form is a few questions, each with large answers to tap. */

@@ -1,6 +1,8 @@
 // One New Dish Diary. Each screen has its own address, and is drawn inside the Frame.
 import calls { CallError }
+import ./screens/dishes
 import ./screens/frame { Frame, NotFound }
+import ./screens/recipe_screen
 import ./screens/skills
 import ./screens/supper_form
 import ./screens/today

@@ -6,6 +6,7 @@ import ../rules/suggest { Suggestion }
 import ../state/calendar
 import ../state/kitchen
 import ./note_slip { NoteSlip }
+import ./spread
 
 const others_offered = 2
 
@@ -24,27 +25,25 @@ pub view Suggestions() {
 view BestSuggestion(suggestion: Suggestion) {
   id = suggestion.dish.id
 
-  <article class="sheet best" id="best" tabindex="-1">
-    <div class="tablecloth"><DishPicture picture={kitchen.picture_for(id)}/></div>
-    <div class="stack words">
-      <div>
-        <p class="eyebrow">
-          if kitchen.next_day == calendar.today { "For tonight" } else { "For tomorrow" }
-        </p>
-        <h2>{suggestion.dish.name}</h2>
-        if kitchen.recipe_for(id) is some(recipe) and not recipe.takes.is_empty() {
-          <p class="takes muted"><Icon name={icons.clock}/>{recipe.takes}</p>
-        }
-      </div>
-      <p class="reason">{explain(suggestion)}</p>
-      if suggestion.new_skill is some(skill) {
-        <p class="lesson">
-          <strong>"One new skill: {skill.phrase}."</strong>" {advice.tip(skill)}"
-        </p>
-      }
-      <NoteSlip noted={suggestion.last_noted}/>
+  <spread.Spread class="best" id="best" tabindex="-1" picture={kitchen.picture_for(id)}>
+    <div>
+      <p class="eyebrow">
+        if kitchen.next_day == calendar.today { "For tonight" } else { "For tomorrow" }
+      </p>
+      <h2>{suggestion.dish.name}</h2>
+      <p class="muted">{kitchen.recipe_for(id)?.takes else ""}</p>
     </div>
-  </article>
+    <p class="reason">{explain(suggestion)}</p>
+    if suggestion.new_skill is some(skill) {
+      <p class="lesson">
+        <strong>"One new skill: {skill.phrase}."</strong>" {advice.tip(skill)}"
+      </p>
+    }
+    <NoteSlip noted={suggestion.last_noted}/>
+    <div class="row">
+      <a class="button" href="/dishes/{id}"><Icon name={icons.book_open}/>"Show me the recipe"</a>
+    </div>
+  </spread.Spread>
 }
 
 view OtherSuggestion(suggestion: Suggestion) {

@@ -14,6 +14,9 @@ pub view Frame(children: view()) {
         <a href="/skills" aria-current={if is_under("skills") { "page" }}>
           <Icon name={icons.sprout}/>"Skills"
         </a>
+        <a href="/dishes" aria-current={if is_under("dishes") { "page" }}>
+          <Icon name={icons.cooking_pot}/>"Dishes"
+        </a>
       </nav>
     </header>
     <main class="flow">children()</main>

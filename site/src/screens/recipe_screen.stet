@@ -1,0 +1,64 @@
+// One recipe, to cook from.
+import ../book/advice
+import ../parts/note_slip { NoteSlip }
+import ../parts/skill_tags { SkillTags }
+import ../parts/spread { Spread }
+import ../rules/history
+import ../rules/recipe { Recipe }
+import ../state/kitchen
+import ./frame { Frame, NotFound }
+
+view RecipeScreen(id: Text) at "/dishes/{id}" in Frame {
+  if kitchen.recipe_for(id) is some(found) {
+    <title>{found.dish.name}</title>
+    <Introduction recipe={found}/>
+    <Instructions recipe={found}/>
+  } else {
+    <NotFound/>
+  }
+}
+
+view Introduction(recipe: Recipe) {
+  id = recipe.dish.id
+
+  <Spread picture={recipe.picture}>
+    <div>
+      if not recipe.author.is_empty() {
+        <p class="eyebrow">"From the kitchen of {recipe.author}"</p>
+      }
+      <h1>{recipe.dish.name}</h1>
+      <p class="muted">{recipe.takes}</p>
+    </div>
+    <SkillTags skills={recipe.dish.skills}/>
+    <NoteSlip noted={history.last_noted(kitchen.suppers, id)}/>
+    <div class="row actions">
+      <a class="button primary" href="/supper?made={id}">"I made this"</a>
+    </div>
+  </Spread>
+}
+
+view Instructions(recipe: Recipe) {
+  <div class="instructions">
+    if not recipe.ingredients.is_empty() {
+      <div class="sheet">
+        <h2>"You'll need"</h2>
+        <ul class="ingredients">
+          for i, line in recipe.ingredients key i { <li>{line}</li> }
+        </ul>
+      </div>
+    }
+    if not recipe.method.is_empty() {
+      <div class="sheet method">
+        <h2>"What to do"</h2>
+        <ol>
+          for i, line in recipe.method key i { <li>{line}</li> }
+        </ol>
+      </div>
+    }
+  </div>
+  <div class="stack">
+    for skill in recipe.dish.new_skills(kitchen.shown) {
+      <p class="lesson"><strong>"{skill.label}."</strong>" {advice.tip(skill)}"</p>
+    }
+  </div>
+}
