@@ -2,9 +2,10 @@
 import calls { CallError }
 import ./screens/dishes
 import ./screens/frame { Frame, NotFound }
+import ./screens/path_screen
 import ./screens/recipe_screen
 import ./screens/skills
 import ./screens/supper_form
 import ./screens/today
 
-view UnknownAddress(error: CallError) at else in Frame { <NotFound/> }
+view UnknownAddress(_: CallError) at else in Frame { <NotFound/> }

@@ -6,7 +6,7 @@ import ../rules/suggest { Suggestion }
 import ../state/calendar
 import ../state/kitchen
 import ./note_slip { NoteSlip }
-import ./spread
+import ./spread { Spread }
 
 const others_offered = 2
 
@@ -25,7 +25,7 @@ pub view Suggestions() {
 view BestSuggestion(suggestion: Suggestion) {
   id = suggestion.dish.id
 
-  <spread.Spread class="best" id="best" tabindex="-1" picture={kitchen.picture_for(id)}>
+  <Spread class="best" id="best" tabindex="-1" picture={kitchen.picture_for(id)}>
     <div>
       <p class="eyebrow">
         if kitchen.next_day == calendar.today { "For tonight" } else { "For tomorrow" }
@@ -43,7 +43,7 @@ view BestSuggestion(suggestion: Suggestion) {
     <div class="row">
       <a class="button" href="/dishes/{id}"><Icon name={icons.book_open}/>"Show me the recipe"</a>
     </div>
-  </spread.Spread>
+  </Spread>
 }
 
 view OtherSuggestion(suggestion: Suggestion) {

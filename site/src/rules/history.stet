@@ -1,6 +1,7 @@
 // What the diary remembers about one dish. The suppers are in the order that they were written,
 // which isn't always the order of their days.
 import time { Date }
+import ./skill { Skill }
 import ./supper { Supper }
 
 // `found` is the supper that has his last note on a dish: the one from the latest day, and of
@@ -51,4 +52,21 @@ pub fn first_went_well(suppers: [Supper], dish_id: Str) -> Date? {
 
 pub fn newest_first(suppers: [Supper]) -> List<Supper> {
   suppers.sorted_by(supper => supper.day).reversed()
+}
+
+// A supper at which some skills went right for the first time.
+pub data Milestone { supper: Supper, skills: List<Skill> }
+
+// The suppers that first showed each of the `wanted` skills, oldest first.
+pub fn milestones(suppers: [Supper], wanted: [Skill]) -> List<Milestone> {
+  var awaited = wanted.list()
+  var found = List<Milestone>()
+  for supper in suppers.sorted_by(it => it.day) {
+    skills = awaited.filter(skill => supper.is_success_at(skill))
+    if skills.is_empty() { continue }
+    awaited.retain(skill => not skills.has(skill))
+    found.push(Milestone { supper, skills })
+  }
+
+  found
 }

@@ -64,8 +64,9 @@ pub fn path_to(goal: Dish, dishes: [Dish], shown: [Skill]) -> List<Step>? {
   path
 }
 
-// Of the steps that keep the path shortest, this takes the easiest skill first. For that skill it
-// prefers the dish that's most like the goal, so that the path rehearses what he'll need.
+// Of the steps that keep the path shortest, this takes the goal's own skills first, from the
+// easiest up. For each it prefers the dish that's most like the goal, so that the path rehearses
+// it.
 fn next_step(goal: Dish, dishes: [Dish], known: [Skill], distances: Distances) -> Step? {
   claim if result is some(step) {
     dishes.has(step.dish) and every skill: Skill {
@@ -77,11 +78,22 @@ fn next_step(goal: Dish, dishes: [Dish], known: [Skill], distances: Distances) -
   steps.min_by(step => {
     steps_left = distances.starting_with(known.list() + [step.teaches]) else Int.max_value()
     shared = step.dish.skills.count(skill => goal.skills.has(skill))
-    (steps_left, Int(step.teaches), step.dish.skills.size - shared, -shared)
+    is_detour = not goal.skills.has(step.teaches)
+    (steps_left, is_detour, Int(step.teaches), step.dish.skills.size - shared, -shared)
   })
 }
 
 fn as_step(dish: Dish, known: [Skill]) -> Step? {
   if not dish.is_within_reach(known) { return none }
   Step { dish, teaches: try dish.new_skills(known).first() }
+}
+
+// A dish that lies ahead, which is a step or the goal itself. The goal may need nothing new.
+pub data Stop { dish: Dish, new_skill: Skill? }
+
+// The steps and then the goal, as they're shown.
+pub fn stops(steps: [Step], goal: Dish, shown: [Skill]) -> List<Stop> {
+  known = shown.list() + steps.map(step => step.teaches)
+  last = Stop { dish: goal, new_skill: goal.new_skills(known).first() }
+  steps.map(step => Stop { dish: step.dish, new_skill: step.teaches }) + [last]
 }

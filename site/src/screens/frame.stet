@@ -11,6 +11,9 @@ pub view Frame(children: view()) {
         <a href="/" aria-current={if is_under("") { "page" }}>
           <Icon name={icons.utensils}/>"Today"
         </a>
+        <a href="/path" aria-current={if is_under("path") { "page" }}>
+          <Icon name={icons.footprints}/>"Path"
+        </a>
         <a href="/skills" aria-current={if is_under("skills") { "page" }}>
           <Icon name={icons.sprout}/>"Skills"
         </a>

@@ -1,6 +1,7 @@
 // The first screen: what to cook next, and the way in to writing down a supper.
 import icons { Icon }
 import locale
+import ../parts/path_glance { PathGlance }
 import ../parts/suggestions { Suggestions }
 import ../parts/tonight { Tonight }
 import ../state/calendar
@@ -30,4 +31,5 @@ view Today() at "/" in Frame {
   </header>
   <Tonight/>
   <Suggestions/>
+  <PathGlance/>
 }

@@ -3,7 +3,10 @@
 import storage
 import ../book/book
 import ../rules/diary { Choice, Diary }
+import ../rules/history
+import ../rules/path { Stop }
 import ../rules/progress
+import ../rules/reason { Heading }
 import ../rules/recipe { Picture, Recipe }
 import ../rules/suggest
 import ../rules/supper { Supper }
@@ -18,7 +21,30 @@ pub live shown = progress.shown_skills(@suppers)
 pub live recipes = @current.cards + book.recipes
 pub live dishes = @recipes.map(recipe => recipe.dish)
 pub live next_day = @current.next_supper_day(calendar.today)
-pub live suggestions = suggest.suggest(@dishes, @suppers, @next_day, chosen: @current.chosen_id())
+
+// The dish that he misses, and the day that it first went well.
+pub live goal = @dishes.first_where(dish => dish.id == @current.missed_id)
+
+pub live arrived_on = if @goal is some(goal) {
+  history.first_went_well(@suppers, goal.id)
+} else {
+  none
+}
+
+// The dishes that lie ahead on the path, ending with the goal.
+pub live stops: List<Stop> = if @goal is some(goal) and @arrived_on is none {
+  steps = path.path_to(goal, @dishes, @shown) else panic("the book teaches every skill")
+  path.stops(steps, goal, @shown)
+} else {
+  []
+}
+
+pub live suggestions =
+  suggest.suggest(@dishes, @suppers, @next_day, heading: heading(), chosen: @current.chosen_id())
+
+fn heading() -> Heading? {
+  Heading { goal_id: (try @goal).id, next_id: (try @stops.first()).dish.id }
+}
 
 pub fn recipe_for(dish_id: Str) -> Recipe? {
   @recipes.first_where(recipe => recipe.dish.id == dish_id)
@@ -37,3 +63,5 @@ pub fn write(entry: Supper) {
   today = calendar.today
   @store.change(it => it.write(entry, today))
 }
+
+pub fn miss(dish_id: Text?) { @store.change(it => it.missed_id = dish_id) }

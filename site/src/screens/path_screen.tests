@@ -1,0 +1,65 @@
+import test_tabs { css, open_tab, wait }
+import ./visits { cooked, open_diary, write_down }
+
+with test_tabs
+
+test "he picks a dish that he misses, and its first step is suggested" {
+  tab = open_tab("/")
+  tab.click("Choose a dish")
+  tab.click("Apple pie")
+  expect tab.texts(css(".ahead h2, .ahead p")) == [
+    "Ham and cheese salad",
+    "Adds one skill: chopping.",
+    "Baked potato with cheese",
+    "Adds one skill: using the oven.",
+    "Apple pie",
+    "Adds one skill: making pastry.",
+  ]
+  tab.click("Today")
+  expect tab.texts(css(".best h2, .reason, .how-far")) == [
+    "Ham and cheese salad",
+    "This is your next step toward the dish you miss.",
+    "2 easier dishes to go, and then you'll be ready to try it.",
+  ]
+  expect tab.count(css(".plates .dish-picture")) == 3
+}
+
+test "the path shows what's behind him, and his note on a step that went wrong" {
+  suppers = [
+    cooked(6, "chopped-salad"),
+    cooked(2, "hash"),
+    cooked(7, "baked-potato", outcome: :badly, note: "Still hard"),
+  ]
+  tab = open_diary("/path", suppers, missed_id: "apple-pie")
+  expect tab.texts(css(".taken h2, .taken p"))
+    == ["Corned beef hash", "You showed chopping on Feb 2, 2027."]
+  expect tab.texts(css(".is-next h2, .is-next blockquote"))
+    == ["Baked potato with cheese", "Still hard"]
+  tab.click("Choose another dish")
+  tab.click("None for now")
+  expect tab.texts(css("h1")) == ["Is there a dish you miss?"] and tab.address() == "/path"
+}
+
+test "cooking what's suggested each day gets him from nothing to the dish that he misses" {
+  tab = open_diary("/", [], missed_id: "beef-stew")
+  var eaten = List<Text>()
+  for _ in 0..6 {
+    name = tab.texts(css(".best h2"))[0]
+    write_down(tab, name, "Went well")
+    eaten.push(name)
+    wait(24h)
+  }
+
+  // The eggs are a breather. The meat sauce makes three skills dependable, so none follows that.
+  expect eaten == [
+    "Ham and cheese salad",
+    "Tomato soup",
+    "Buttery rice with peas",
+    "Boiled eggs and toast",
+    "Spaghetti with meat sauce",
+    "Beef stew",
+  ]
+  expect tab.has_text(css(".how-far"), "You made it yourself on March 6, 2027")
+  tab.click("See the path")
+  expect tab.count(css(".ahead")) == 0
+}
