@@ -1,6 +1,7 @@
 // What surrounds every screen.
 import icons { Icon }
 import router
+import widgets/dialog
 import widgets/toasts
 
 pub view Frame(children: view()) {
@@ -20,10 +21,14 @@ pub view Frame(children: view()) {
         <a href="/dishes" aria-current={if is_under("dishes") { "page" }}>
           <Icon name={icons.cooking_pot}/>"Dishes"
         </a>
+        <a href="/diary" aria-current={if is_under("diary") { "page" }}>
+          <Icon name={icons.notebook_pen}/>"Diary"
+        </a>
       </nav>
     </header>
     <main class="flow">children()</main>
     <toasts.ToastList/>
+    <dialog.ConfirmDialog/>
   </div>
 }
 

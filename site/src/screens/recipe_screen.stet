@@ -1,5 +1,6 @@
 // One recipe, to cook from.
 import ../book/advice
+import ../parts/entries { Entries }
 import ../parts/note_slip { NoteSlip }
 import ../parts/skill_tags { SkillTags }
 import ../parts/spread { Spread }
@@ -13,6 +14,7 @@ view RecipeScreen(id: Text) at "/dishes/{id}" in Frame {
     <title>{found.dish.name}</title>
     <Introduction recipe={found}/>
     <Instructions recipe={found}/>
+    <RecentTries dish_id={id}/>
   } else {
     <NotFound/>
   }
@@ -61,4 +63,13 @@ view Instructions(recipe: Recipe) {
       <p class="lesson"><strong>"{skill.label}."</strong>" {advice.tip(skill)}"</p>
     }
   </div>
+}
+
+view RecentTries(dish_id: Str) {
+  live tries = history.newest_first(kitchen.suppers.filter(supper => supper.dish_id == dish_id))
+
+  if @tries.is_empty() { return }
+
+  <h2>"When you last made it"</h2>
+  <Entries suppers={@tries.first_items(5)}/>
 }

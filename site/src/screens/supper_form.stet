@@ -1,4 +1,4 @@
-// Writing down a supper.
+// Writing down a supper, or correcting one.
 import icons { Icon }
 import page
 import router
@@ -11,7 +11,7 @@ import ../rules/skill { Skill }
 import ../rules/supper { Outcome, Supper }
 import ../state/calendar
 import ../state/kitchen
-import ./frame { Frame }
+import ./frame { Frame, NotFound }
 
 view NewSupper(made: Text = "") at "/supper" in Frame {
   <title>"Write down a supper"</title>
@@ -24,14 +24,40 @@ view NewSupper(made: Text = "") at "/supper" in Frame {
   />
 }
 
-view SupperForm(first_pick: Text, likely: List<Dish>, dishes: List<Dish>, back: Href) {
+view ChangeSupper(id: Text) at "/diary/{id}" in Frame {
+  if kitchen.suppers.first_where(it => it.id == id) is some(written) {
+    // The dish is offered as it was that evening, since its card may have changed or gone.
+    as_made = Dish { id: written.dish_id, name: written.dish_name, skills: written.skills }
+
+    <title>"Change a supper"</title>
+    <h1 class="form-width">"Change a supper"</h1>
+    <SupperForm
+      key={written.id}
+      original={written}
+      first_pick={as_made.id}
+      likely={[as_made]}
+      dishes={kitchen.dishes.filter(it => it.id != as_made.id) + [as_made]}
+      back="/diary"
+    />
+  } else {
+    <NotFound/>
+  }
+}
+
+view SupperForm(
+  original: Supper? = none,
+  first_pick: Text,
+  likely: List<Dish>,
+  dishes: List<Dish>,
+  back: Href,
+) {
   // The id is fixed when the form opens, so that saving twice can't make two suppers.
-  var id = page.uuid()
+  var id = original?.id else page.uuid()
   var dish_id = first_pick
-  var outcome: Outcome? = none
-  var blamed: Skill? = none
-  var note = ""
-  var day: Date? = calendar.today
+  var outcome = original?.outcome
+  var blamed = original?.trouble
+  var note = original?.note else ""
+  var day: Date? = original?.day else calendar.today
   var has_tried_saving = false
   var is_changed = false
 

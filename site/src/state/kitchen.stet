@@ -65,3 +65,5 @@ pub fn write(entry: Supper) {
 }
 
 pub fn miss(dish_id: Text?) { @store.change(it => it.missed_id = dish_id) }
+
+pub fn remove_supper(id: Str) { @store.change(it => it.remove_supper(id)) }
