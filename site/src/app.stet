@@ -1,5 +1,6 @@
 // One New Dish Diary. Each screen has its own address, and is drawn inside the Frame.
 import calls { CallError }
+import ./screens/card_form
 import ./screens/diary_screen
 import ./screens/dishes
 import ./screens/frame { Frame, NotFound }

@@ -15,3 +15,19 @@ pub table tip(skill: Skill) -> Str {
   :braising  => "Keep the lid on and the heat low. If the meat is tough, it only needs longer."
   :pastry    => "Keep everything cold, and handle it as little as you can. Cracks can be patched."
 }
+
+// How to recognize the skill on a recipe card.
+pub table meaning(skill: Skill) -> Str {
+  :boiling   => "In bubbling water"
+  :chopping  => "Slicing or dicing"
+  :frying    => "In a pan, with fat"
+  :oven      => "Anything baked"
+  :mashing   => "Crushing until smooth"
+  :simmering => "Bubbling gently"
+  :whisking  => "Eggs or a batter"
+  :browning  => "A crust on meat"
+  :roasting  => "Uncovered and hot"
+  :sauce     => "Gravy or white sauce"
+  :braising  => "Covered, for a long time"
+  :pastry    => "Rubbing in, rolling out"
+}

@@ -23,12 +23,13 @@ pub view DishPicker(edit picked_id: Text, likely: [Dish], all: [Dish]) {
     </div>
     <label>
       "Or pick from all the dishes"
-      <select id="dish" value={edit @picked_id}>
+      <select value={edit @picked_id}>
         <option value="">"Choose a dish…"</option>
         for option in all.sorted_by(it => it.name.lower_ascii()) {
           <option value={option.id}>{option.name}</option>
         }
       </select>
     </label>
+    <small>"If it isn't there, "<a href="/dishes/new">"add a card for it"</a>" first."</small>
   </fieldset>
 }

@@ -1,4 +1,5 @@
 // Every dish, grouped by how far it is from what he can do.
+import icons { Icon }
 import text_search
 import ../pictures/dish_picture { DishPicture }
 import ../rules/recipe { Recipe }
@@ -9,10 +10,12 @@ view Dishes(edit search: Text = "") at "/dishes" in Frame {
   live found = kitchen.recipes
     .filter(it => text_search.contains(it.dish.name, @search.trim()))
     .sorted_by(it => skills_away(it))
+  live from_book = @found.filter(it => kitchen.card_for(it.dish.id) is none)
 
   <title>"Dishes"</title>
   <header>
     <h1>"Dishes"</h1>
+    <a class="button primary" href="/dishes/new"><Icon name={icons.plus}/>"Add a recipe card"</a>
   </header>
   <input
     type="search"
@@ -23,9 +26,13 @@ view Dishes(edit search: Text = "") at "/dishes" in Frame {
   if @found.is_empty() {
     <p class="empty">"No dish has “{@search.trim()}” in its name."</p>
   }
-  <Shelf title="Nothing new to learn" recipes={@found.filter(it => skills_away(it) == 0)}/>
-  <Shelf title="One step further" recipes={@found.filter(it => skills_away(it) == 1)}/>
-  <Shelf title="For later on" recipes={@found.filter(it => skills_away(it) > 1)}/>
+  <Shelf
+    title="Your recipe cards"
+    recipes={@found.filter(it => kitchen.card_for(it.dish.id) is not none)}
+  />
+  <Shelf title="Nothing new to learn" recipes={@from_book.filter(it => skills_away(it) == 0)}/>
+  <Shelf title="One step further" recipes={@from_book.filter(it => skills_away(it) == 1)}/>
+  <Shelf title="For later on" recipes={@from_book.filter(it => skills_away(it) > 1)}/>
 }
 
 fn skills_away(recipe: Recipe) -> Int { recipe.dish.new_skills(kitchen.shown).size }

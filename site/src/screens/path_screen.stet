@@ -51,7 +51,10 @@ view GoalChooser() {
       <h1>"Is there a dish you miss?"</h1>
       <p>"Pick one, and the diary will lay out easier dishes that lead up to it."</p>
     </hgroup>
-    if kitchen.goal is not none { <button on.click={pick(none)}>"None for now"</button> }
+    <div class="row">
+      <a class="button" href="/dishes/new">"Add a recipe card"</a>
+      if kitchen.goal is not none { <button on.click={pick(none)}>"None for now"</button> }
+    </div>
   </header>
   if @recipes.is_empty() {
     <p class="empty">"You've made every dish here, and made it well."</p>

@@ -1,9 +1,12 @@
 // One recipe, to cook from.
+import router
+import widgets/dialog
 import ../book/advice
 import ../parts/entries { Entries }
 import ../parts/note_slip { NoteSlip }
 import ../parts/skill_tags { SkillTags }
 import ../parts/spread { Spread }
+import ../rules/dish { Dish }
 import ../rules/history
 import ../rules/recipe { Recipe }
 import ../state/kitchen
@@ -14,6 +17,7 @@ view RecipeScreen(id: Text) at "/dishes/{id}" in Frame {
     <title>{found.dish.name}</title>
     <Introduction recipe={found}/>
     <Instructions recipe={found}/>
+    if kitchen.card_for(id) is not none { <CardActions card={found.dish}/> }
     <RecentTries dish_id={id}/>
   } else {
     <NotFound/>
@@ -35,6 +39,18 @@ view Introduction(recipe: Recipe) {
     <NoteSlip noted={history.last_noted(kitchen.suppers, id)}/>
     <div class="row actions">
       <a class="button primary" href="/supper?made={id}">"I made this"</a>
+      if kitchen.goal?.id == id {
+        <a class="button" href="/path">"See the path to it"</a>
+      } else if history.first_went_well(kitchen.suppers, id) is none {
+        <button
+          on.click={
+            kitchen.miss(Text(id))
+            router.push("/path")
+          }
+        >
+          "I miss this one"
+        </button>
+      }
     </div>
   </Spread>
 }
@@ -72,4 +88,26 @@ view RecentTries(dish_id: Str) {
 
   <h2>"When you last made it"</h2>
   <Entries suppers={@tries.first_items(5)}/>
+}
+
+view CardActions(card: Dish) {
+  <div class="row actions">
+    <a class="button" href="/dishes/{card.id}/change">"Change this card"</a>
+    <button class="ghost" on.click={ask_to_remove(card)}>"Remove this card"</button>
+  </div>
+}
+
+action ask_to_remove(card: Dish) {
+  skip if running
+
+  is_sure = await dialog.confirm(
+    "Remove the card for {card.name}?",
+    detail: "Any suppers that you made from it will stay in the diary, and still count.",
+    accept: "Remove it",
+    decline: "Keep it",
+    is_destructive: true,
+  )
+  if not is_sure { return }
+  kitchen.remove_card(card.id)
+  router.replace("/dishes")
 }

@@ -35,3 +35,11 @@ pub fn write_down(tab: BrowserTab, dish_name: Str, outcome: Str, note: Str = "")
   tab.type("A note for next time", note)
   tab.click("Save in the diary")
 }
+
+// Leaves the tab on the new card's page.
+pub fn add_card(tab: BrowserTab, name: Str, method: Str) {
+  tab.visit("/dishes/new")
+  tab.type("What's the dish called?", name)
+  tab.type("What does the card say to do?", method)
+  tab.click("Save the card")
+}

@@ -50,6 +50,11 @@ pub fn recipe_for(dish_id: Str) -> Recipe? {
   @recipes.first_where(recipe => recipe.dish.id == dish_id)
 }
 
+// This is none for a dish from the book, which can't be changed.
+pub fn card_for(dish_id: Str) -> Recipe? {
+  @current.cards.first_where(card => card.dish.id == dish_id)
+}
+
 // A supper can outlast its recipe card.
 pub fn picture_for(dish_id: Str) -> Picture { recipe_for(dish_id)?.picture else :card }
 
@@ -67,3 +72,7 @@ pub fn write(entry: Supper) {
 pub fn miss(dish_id: Text?) { @store.change(it => it.missed_id = dish_id) }
 
 pub fn remove_supper(id: Str) { @store.change(it => it.remove_supper(id)) }
+
+pub fn save_card(card: Recipe) { @store.change(it => it.save_card(card)) }
+
+pub fn remove_card(id: Str) { @store.change(it => it.remove_card(id)) }

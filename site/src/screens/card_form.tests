@@ -1,0 +1,65 @@
+import test_tabs { css, in_row, open_tab, role }
+import ./visits { add_card, saved, write_down }
+
+with test_tabs
+
+test "a card is tagged from its words and his ticks, and can become the dish that he misses" {
+  tab = open_tab("/dishes")
+  tab.click("Add a recipe card")
+  tab.type("What's the dish called?", "Ruth's goulash")
+  tab.type("Whose recipe is it?", "Ruth")
+  tab.type("How long does it take?", "All afternoon")
+  tab.paste("What goes in it?", "Beef\n\n  Paprika \n")
+  tab.type("What does the card say to do?", "Brown it, but don't boil")
+  tab.click(role(:checkbox, "Boiling"))
+  tab.click(role(:checkbox, "Chopping"))
+  tab.type("What does the card say to do?", "Brown and simmer it, but don't boil")
+  tab.click(role(:radio, "Beef stew"))
+  tab.click("Save the card")
+  expect tab.texts(css(".spread p, .ingredients li"))
+    == ["From the kitchen of Ruth", "All afternoon", "Beef", "Paprika"]
+  expect tab.texts(css(".skill-tags li")) == ["Chopping (new)", "Simmering (new)", "Browning (new)"]
+  expect tab.attribute(css(".dish-picture"), "data-picture") == "stew"
+
+  tab.click("I miss this one")
+  expect tab.texts(css(".ahead h2")) == ["Ham and cheese salad", "Tomato soup", "Ruth's goulash"]
+  tab.click("Dishes")
+  expect tab.texts(in_row("Your recipe cards", css("strong"))) == ["Ruth's goulash"]
+  tab.click("Add a recipe card")
+  expect tab.value("Whose recipe is it?") == "Ruth"
+}
+
+test "a card needs a name of its own and a skill" {
+  tab = open_tab("/")
+  add_card(tab, "  ", "Bake it")
+  expect tab.is_visible("Give the dish a name.")
+  tab.type("What's the dish called?", "beef STEW ")
+  expect tab.has_text(role(:alert), "already a dish with that name")
+  tab.type("What's the dish called?", "Her stew")
+  tab.click(role(:checkbox, "Using the oven"))
+  tab.click("Save the card")
+  expect tab.is_visible("Tick at least one skill.") and saved(tab).cards.is_empty()
+}
+
+test "changing or removing a card leaves what he showed by making it" {
+  tab = open_tab("/")
+  add_card(tab, "Rarebit", "Make a cheese sauce")
+  card_address = tab.address()
+  write_down(tab, "Rarebit", "Went well")
+
+  tab.visit(card_address)
+  tab.click("Change this card")
+  tab.click(role(:checkbox, "Making a sauce"))
+  tab.click(role(:checkbox, "Frying"))
+  tab.click("Save the card")
+  expect tab.texts(css(".skill-tags li")) == ["Frying (new)"] and saved(tab).cards.size == 1
+  tab.click("Remove this card")
+  tab.click("Remove it")
+  expect tab.address() == "/dishes" and saved(tab).cards.is_empty()
+
+  tab.click("Diary")
+  tab.click("Change Rarebit on Mar 1, 2027")
+  tab.type("A note for next time", "More mustard")
+  tab.click("Save in the diary")
+  expect saved(tab).suppers[0].skills == [:sauce] and tab.is_visible("More mustard")
+}
