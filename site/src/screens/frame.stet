@@ -3,6 +3,7 @@ import icons { Icon }
 import router
 import widgets/dialog
 import widgets/toasts
+import ../state/kitchen
 
 pub view Frame(children: view()) {
   <div class="shell">
@@ -26,10 +27,31 @@ pub view Frame(children: view()) {
         </a>
       </nav>
     </header>
-    <main class="flow">children()</main>
+    <main class="flow">
+      <Warnings/>
+      children()
+    </main>
     <toasts.ToastList/>
     <dialog.ConfirmDialog/>
   </div>
+}
+
+view Warnings() {
+  if kitchen.is_sample {
+    <aside class="row sample">
+      <p>
+        <strong>"This is Walter's diary, a sample."</strong>" Try anything. Nothing here is saved."
+      </p>
+      <button
+        on.click={
+          kitchen.close_sample()
+          router.push("/")
+        }
+      >
+        "Go to my own diary"
+      </button>
+    </aside>
+  }
 }
 
 fn is_under(section: Str) -> Bool { (router.segments().first() else "") == section }

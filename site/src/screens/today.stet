@@ -26,6 +26,9 @@ view Today() at "/" in Frame {
           {locale.date(calendar.today, :full)}
         }
       </p>
+      if kitchen.suppers.is_empty() {
+        <button class="link" on.click={kitchen.open_sample()}>"Look around a sample diary"</button>
+      }
     </hgroup>
     <a class="button primary" href="/supper"><Icon name={icons.pen_line}/>"Write down a supper"</a>
   </header>

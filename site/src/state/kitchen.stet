@@ -2,6 +2,7 @@
 // and can change it only by these functions.
 import storage
 import ../book/book
+import ../book/sample
 import ../rules/diary { Choice, Diary }
 import ../rules/history
 import ../rules/path { Stop }
@@ -15,7 +16,11 @@ import ./calendar
 // This area outlasts a crash of the browser.
 live store = storage.slot("diary", Diary(), area: :unsent)
 
-pub live current = @store.value
+// While the sample is open it stands in for his diary, and nothing is saved.
+var sample_diary: Diary? = none
+
+pub live is_sample = @sample_diary is not none
+pub live current = @sample_diary else @store.value
 pub live suppers = @current.suppers
 pub live shown = progress.shown_skills(@suppers)
 pub live recipes = @current.cards + book.recipes
@@ -58,21 +63,33 @@ pub fn card_for(dish_id: Str) -> Recipe? {
 // A supper can outlast its recipe card.
 pub fn picture_for(dish_id: Str) -> Picture { recipe_for(dish_id)?.picture else :card }
 
+pub fn open_sample() { @sample_diary = sample.diary_until(calendar.today) }
+
+pub fn close_sample() { @sample_diary = none }
+
+fn change<E>(make_change: pure fn(edit Diary) fails E) {
+  if edit @sample_diary is some(opened) {
+    make_change(edit opened)
+  } else {
+    @store.change(make_change)
+  }
+}
+
 pub fn choose(dish_id: Str) {
   choice = Choice { dish_id, day: @next_day }
-  @store.change(it => it.choice = choice)
+  change(it => it.choice = choice)
 }
 
 // Fails if the supper's day hasn't come.
 pub fn write(entry: Supper) {
   today = calendar.today
-  @store.change(it => it.write(entry, today))
+  change(it => it.write(entry, today))
 }
 
-pub fn miss(dish_id: Text?) { @store.change(it => it.missed_id = dish_id) }
+pub fn miss(dish_id: Text?) { change(it => it.missed_id = dish_id) }
 
-pub fn remove_supper(id: Str) { @store.change(it => it.remove_supper(id)) }
+pub fn remove_supper(id: Str) { change(it => it.remove_supper(id)) }
 
-pub fn save_card(card: Recipe) { @store.change(it => it.save_card(card)) }
+pub fn save_card(card: Recipe) { change(it => it.save_card(card)) }
 
-pub fn remove_card(id: Str) { @store.change(it => it.remove_card(id)) }
+pub fn remove_card(id: Str) { change(it => it.remove_card(id)) }
