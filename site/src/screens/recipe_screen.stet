@@ -2,6 +2,7 @@
 import router
 import widgets/dialog
 import ../book/advice
+import ../parts/card_photo { CardPhoto }
 import ../parts/entries { Entries }
 import ../parts/note_slip { NoteSlip }
 import ../parts/skill_tags { SkillTags }
@@ -91,6 +92,7 @@ view RecentTries(dish_id: Str) {
 }
 
 view CardActions(card: Dish) {
+  if not kitchen.is_sample { <CardPhoto key={card.id} card_id={card.id}/> }
   <div class="row actions">
     <a class="button" href="/dishes/{card.id}/change">"Change this card"</a>
     <button class="ghost" on.click={ask_to_remove(card)}>"Remove this card"</button>
@@ -110,4 +112,7 @@ action ask_to_remove(card: Dish) {
   if not is_sure { return }
   kitchen.remove_card(card.id)
   router.replace("/dishes")
+
+  // A photo that can't be removed is never shown again, and only takes up room.
+  _ = await card_photo.remove_photo(card.id)
 }

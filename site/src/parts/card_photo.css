@@ -1,0 +1,2 @@
+.photo { max-width: 44rem }
+img { display: block; width: 100% }

@@ -1,0 +1,70 @@
+// A photo of a recipe card, so that he can cook from it in her handwriting. Photos are too large
+// to go in the diary, so each is a file of its own in the browser's storage.
+import uploads
+import extra/zoomable { Zoomable }
+import widgets/dialog
+import widgets/toasts
+
+fn key_for(card_id: Str) -> Text { "card-photo/{card_id}" }
+
+// Returns false if the browser refused.
+pub fn remove_photo(card_id: Str) -> Bool { await Storage.set_file(key_for(card_id), none) }
+
+pub view CardPhoto(card_id: Text) {
+  var photo: File? = none
+
+  task load {
+    match await Storage.get_file(key_for(card_id)) {
+      :found(file) => @photo = file
+      :missing => {}
+      :failed(_) => toasts.show("The photo of this card couldn't be opened.", kind: :error)
+    }
+  }
+
+  action keep(file: File) {
+    queue if running
+
+    if not Files.content_type(file).starts_with("image/") {
+      toasts.show("That file isn't a photo.", kind: :error)
+    } else if await Storage.set_file(key_for(card_id), file) {
+      @photo = file
+    } else {
+      toasts.show("This browser couldn't save the photo.", kind: :error)
+    }
+  }
+
+  action ask_to_remove() {
+    skip if running
+
+    is_sure = await dialog.confirm(
+      "Remove this photo?",
+      accept: "Remove it",
+      decline: "Keep it",
+      is_destructive: true,
+    )
+    if is_sure and await remove_photo(card_id) { @photo = none }
+  }
+
+  <div class="sheet stack">
+    <h2>"The card itself"</h2>
+    if @photo is some(file) {
+      <Zoomable class="photo" label="The recipe card">
+        <img file={file} alt="The handwritten recipe card"/>
+      </Zoomable>
+    } else {
+      <p class="muted">"Keep a photo of it here, and you can cook from the handwriting."</p>
+    }
+    <div class="row actions">
+      <uploads.FileButton
+        accept="image/*"
+        multiple={false}
+        on.files={for file in value { keep(file) }}
+      >
+        if @photo is none { "Add a photo" } else { "Use another photo" }
+      </uploads.FileButton>
+      if @photo is not none {
+        <button class="ghost" on.click={ask_to_remove()}>"Remove the photo"</button>
+      }
+    </div>
+  </div>
+}
