@@ -68,6 +68,22 @@ pub fn Diary.remove_card(edit self, id: Str) {
   if @missed_id == id { @missed_id = none }
 }
 
+// Adds the suppers and cards that only `other` has. Where both have one, this diary's is kept.
+pub fn Diary.bring_in(edit self, other: Diary) {
+  claim @suppers.starts_with(old @suppers) and @cards.starts_with(old @cards)
+
+  var ids = Set.of(@suppers.map(supper => supper.id))
+  for supper in other.suppers {
+    if ids.add(supper.id) { @suppers.push(supper) }
+  }
+
+  for card in other.cards {
+    if not @cards.any(it => it.dish.id == card.dish.id) { @cards.push(card) }
+  }
+
+  if @missed_id is none { @missed_id = other.missed_id }
+}
+
 // The day to suggest a dish for: today, until today's supper has been written down.
 pub fn Diary.next_supper_day(self, today: Date) -> Date {
   if @suppers.any(supper => supper.day == today) { today.plus_days(1) else today } else { today }

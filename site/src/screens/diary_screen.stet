@@ -1,6 +1,7 @@
 // Every supper so far, a month at a time.
 import locale
 import ../parts/entries { Entries }
+import ../parts/safekeeping { Safekeeping }
 import ../rules/history
 import ../state/kitchen
 import ./frame { Frame }
@@ -34,4 +35,5 @@ view DiaryScreen() at "/diary" in Frame {
   if @months.size > @months_shown {
     <p><button on.click={@months_shown += months_at_a_time}>"Show earlier months"</button></p>
   }
+  if not kitchen.is_sample { <Safekeeping/> }
 }

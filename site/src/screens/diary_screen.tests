@@ -7,7 +7,8 @@ with test_tabs
 test "the diary lists the suppers, newest first" {
   lumpy = Supper { ..cooked(2, "macaroni", outcome: :so_so, note: "Lumpy"), trouble: :sauce }
   tab = open_diary("/diary", [cooked(3, "omelet"), cooked(1, "omelet", outcome: :badly), lumpy])
-  expect tab.texts(css("hgroup p, h2")) == ["3 suppers so far, from 2 recipes.", "February 2027"]
+  expect tab.texts(css("hgroup p, main > h2"))
+    == ["3 suppers so far, from 2 recipes.", "February 2027"]
   expect tab.texts(css("time")) == ["Wed 3", "Tue 2", "Mon 1"]
   expect tab.texts(css(".entry p"))
     == ["Went well.", "So-so. The trouble was making a sauce.", "Lumpy", "Went wrong."]

@@ -37,6 +37,18 @@ pub view Frame(children: view()) {
 }
 
 view Warnings() {
+  if kitchen.has_save_failed {
+    <p class="alert danger" role="alert">
+      "This browser couldn't save your last change. Before you close the page, go to Diary and "
+      "save a copy."
+    </p>
+  }
+  if kitchen.is_damaged {
+    <p class="alert danger" role="alert">
+      "The diary that was saved here couldn't be read. If you have a copy, go to Diary and bring "
+      "it in."
+    </p>
+  }
   if kitchen.is_sample {
     <aside class="row sample">
       <p>

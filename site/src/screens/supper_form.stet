@@ -100,7 +100,7 @@ view SupperForm(
     // If it can't be saved, `problem` says why.
     @has_tried_saving = true
     kitchen.write(entry() else return) catch _ { return }
-    toasts.show("It's in the diary.", kind: :success)
+    if not kitchen.has_save_failed { toasts.show("It's in the diary.", kind: :success) }
     router.replace(back)
   }
 

@@ -14,11 +14,13 @@ import ../rules/supper { Supper }
 import ./calendar
 
 // This area outlasts a crash of the browser.
-live store = storage.slot("diary", Diary(), area: :unsent)
+live store = storage.slot("diary", Diary(), area: :unsent, shows_notice: false)
 
 // While the sample is open it stands in for his diary, and nothing is saved.
 var sample_diary: Diary? = none
 
+pub live has_save_failed = @store.has_failed
+pub live is_damaged = @store.is_unreadable
 pub live is_sample = @sample_diary is not none
 pub live current = @sample_diary else @store.value
 pub live suppers = @current.suppers
@@ -93,3 +95,5 @@ pub fn remove_supper(id: Str) { change(it => it.remove_supper(id)) }
 pub fn save_card(card: Recipe) { change(it => it.save_card(card)) }
 
 pub fn remove_card(id: Str) { change(it => it.remove_card(id)) }
+
+pub fn bring_in(other: Diary) { change(it => it.bring_in(other)) }

@@ -1,0 +1,50 @@
+// Saving the diary as a file, and bringing one in from a file.
+import browser
+import json
+import uploads
+import ../rules/diary { Diary }
+import ../state/calendar
+import ../state/kitchen
+
+pub view Safekeeping() {
+  var report = ""
+
+  fn save_copy() {
+    Files.download(File([json.encode(kitchen.current)], "dish-diary-{calendar.today}.json"))
+    @report = "Look for the copy in your downloads."
+  }
+
+  action bring_in(file: File) {
+    queue if running
+
+    text = await Files.read_text(file)
+    if text is some(contents) and json.try_decode<Diary>(contents) is some(other) {
+      (suppers, cards) = (kitchen.suppers.size, kitchen.current.cards.size)
+      kitchen.bring_in(other)
+      new_suppers = (kitchen.suppers.size - suppers).with_noun("supper", "suppers")
+      new_cards = (kitchen.current.cards.size - cards).with_noun("card", "cards")
+      @report = "Added {new_suppers} and {new_cards}."
+    } else {
+      @report = "That file isn't a copy of a diary, so nothing was changed."
+    }
+  }
+
+  <aside class="sheet stack actions">
+    <h2>"Keep it safe"</h2>
+    <p>
+      "The diary lives only in this browser, so save a copy now and then. A copy has your suppers "
+      "and cards, but not their photos. Bringing one in adds whatever is missing here."
+    </p>
+    <div class="row">
+      <button on.click={save_copy()}>"Save a copy"</button>
+      <uploads.FileButton
+        accept=".json"
+        multiple={false}
+        on.files={for file in value { bring_in(file) }}
+      >
+        "Bring in a copy"
+      </uploads.FileButton>
+      <p class="report" role="status">{@report}</p>
+    </div>
+  </aside>
+}

@@ -1,0 +1,59 @@
+import test_tabs { BrowserTab, css, open_tab }
+import ../screens/visits { add_card, cooked, open_diary, saved, write_down }
+
+with test_tabs
+
+fn choose_copy(tab: BrowserTab, contents: [u8]) -> Text {
+  tab.visit("/diary")
+  tab.add_file("copy.json", "application/json", contents)
+  tab.type(css("input[type=file]"), "copy.json")
+  tab.texts(css(".report"))[0]
+}
+
+test "a copy carries the diary to another device, and keeps what's there" {
+  old_tab =
+    open_diary("/", [cooked(1, "omelet", note: "Lovely"), cooked(2, "hash")], missed_id: "quiche")
+  add_card(old_tab, "Scones", "Bake them")
+  old_tab.click("Diary")
+  old_tab.click("Save a copy")
+  contents = old_tab.downloads()[0].body
+
+  tab = open_tab("/", browser: "tablet")
+  write_down(tab, "Tomato soup", "Went well")
+  expect choose_copy(tab, contents) == "Added 2 suppers and 1 card."
+  expect choose_copy(tab, contents) == "Added 0 suppers and 0 cards."
+  expect tab.texts(css(".entry h3, .note"))
+    == ["Tomato soup", "Corned beef hash", "Cheese omelet", "Lovely"]
+  expect saved(tab).missed_id == "quiche"
+}
+
+test "some other file changes nothing" {
+  tab = open_diary("/", [cooked(1, "omelet")])
+  expect choose_copy(tab, each("Dear Walter", `{}`).bytes).contains("isn't a copy of a diary")
+  expect saved(tab).suppers.size == 1
+}
+
+test "he's told if a supper couldn't be saved, and can still keep a copy of it" {
+  tab = open_tab("/")
+  tab.set_storage_full(true)
+  write_down(tab, "Tomato soup", "Went well")
+  expect tab.has_text(css(".alert"), "couldn't save") and not tab.is_visible("It's in the diary.")
+  tab.click("Diary")
+  tab.click("Save a copy")
+  expect tab.downloads()[0].text().contains("Tomato soup")
+
+  tab.set_storage_full(false)
+  tab.click("Write down a supper")
+  tab.type("Or pick from all the dishes", "Beef stew")
+  tab.click("Went well")
+  tab.click("Save in the diary")
+  expect saved(tab).suppers.map(it => it.dish_name) == ["Tomato soup", "Beef stew"]
+  expect tab.count(css(".alert")) == 0 and tab.is_visible("It's in the diary.")
+}
+
+test "he's told if the saved diary is damaged" {
+  tab = open_tab("/")
+  tab.store(:unsent, "diary", `{"suppers": [`)
+  tab.reload()
+  expect tab.has_text(css(".alert"), "couldn't be read")
+}
