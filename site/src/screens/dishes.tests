@@ -43,3 +43,11 @@ test "a recipe has his note, and a tip for each skill that's new" {
   expect tab.texts(css(".skill-tags li, blockquote, .lesson strong"))
     == ["Boiling", "Making a sauce (new)", "Lumpy", "Making a sauce."]
 }
+
+test "any dish that's within reach can be made next, and no other" {
+  tab = open_tab("/dishes/hash")
+  expect not tab.is_visible("Make this next")
+  tab.visit("/dishes/grilled-cheese")
+  tab.click("Make this next")
+  expect tab.texts(css(".best h2")) == ["Grilled cheese sandwich"]
+}

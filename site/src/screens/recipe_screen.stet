@@ -40,6 +40,16 @@ view Introduction(recipe: Recipe) {
     <NoteSlip noted={history.last_noted(kitchen.suppers, id)}/>
     <div class="row actions">
       <a class="button primary" href="/supper?made={id}">"I made this"</a>
+      if kitchen.suggestions.find_where(it => it.dish.id == id) is some(place) and place > 0 {
+        <button
+          on.click={
+            kitchen.choose(id)
+            router.push("/")
+          }
+        >
+          "Make this next"
+        </button>
+      }
       if kitchen.goal?.id == id {
         <a class="button" href="/path">"See the path to it"</a>
       } else if history.first_went_well(kitchen.suppers, id) is none {

@@ -37,3 +37,10 @@ test "the dish that he picks is still there after a reload" {
   tab.reload()
   expect tab.texts(css(".best h2")) == ["Ham and cheese salad"]
 }
+
+test "a double click doesn't swap the dishes back" {
+  tab = open_tab("/")
+  tab.resize(1280, 1200)
+  tab.double_click("Make this instead: Buttered spaghetti")
+  expect tab.texts(css(".best h2")) == ["Buttered spaghetti"]
+}
