@@ -50,7 +50,7 @@ main :is(button, .button, select, input[type="date"], input[type="search"], inpu
   filter: drop-shadow(0 3px 3px #0003);
 }
 
-.lesson { padding: 0.8rem 1rem; border-radius: var(--radius); background: var(--leaf-wash) }
+.lesson { max-width: none; padding: 0.8rem 1rem; border-radius: var(--radius); background: var(--leaf-wash) }
 .lesson strong { color: var(--leaf) }
 
 .tiles {
@@ -68,6 +68,7 @@ main :is(button, .button, select, input[type="date"], input[type="search"], inpu
   display: flex;
   flex-direction: column;
   align-items: center;
+  justify-content: start;
   width: 100%;
   height: 100%;
   padding: 0.7rem 0.4rem;

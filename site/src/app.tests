@@ -28,3 +28,21 @@ test "no run of clicks and typing makes the page panic" {
   tab.click(each("Today", "Path", "Dishes", "Diary"))
   tab.run_random_steps(80)
 }
+
+test "every screen fits a small phone" {
+  tab = open_tab("/")
+  tab.resize(340, 700)
+  for link in [
+    "Look around a sample diary",
+    "Write down a supper",
+    "Path",
+    "Macaroni and cheese",
+    "Skills",
+    "Dishes",
+    "Add a recipe card",
+    "Diary",
+  ] {
+    tab.click(link)
+    expect not tab.overflows_horizontally(css("html"))
+  }
+}

@@ -28,6 +28,6 @@ pub table meaning(skill: Skill) -> Str {
   :browning  => "A crust on meat"
   :roasting  => "Uncovered and hot"
   :sauce     => "Gravy or white sauce"
-  :braising  => "Covered, for a long time"
+  :braising  => "Lid on, low and long"
   :pastry    => "Rubbing in, rolling out"
 }

@@ -55,21 +55,25 @@ pub const recipes: List<Recipe> = [
     ],
   },
   Recipe {
-    dish: Dish { id: "apple-pie", name: "Apple pie", skills: [:chopping, :oven, :pastry] },
+    dish: Dish {
+      id: "cheese-pie",
+      name: "Cheese and onion pie",
+      skills: [:chopping, :oven, :pastry],
+    },
     picture: :lattice_pie,
     takes: "2 hours",
     ingredients: [
-      "2½ cups of flour",
-      "1 cup of cold butter",
-      "6 apples",
-      "Half a cup of sugar",
-      "1 teaspoon of cinnamon",
+      "2 cups of flour",
+      "Half a cup of cold butter",
+      "2 potatoes and 1 onion",
+      "2 cups of grated cheddar",
+      "Half a cup of cream",
     ],
     method: [
       "Rub the butter into the flour, bind it with cold water, and chill it for 30 minutes.",
-      "Peel and slice the apples, and toss them with the sugar and cinnamon.",
+      "Peel the vegetables, slice them thinly, and toss them with the cheese, cream and some salt.",
       "Line a pie dish with two thirds of the pastry. Fill it, and lay the rest across in strips.",
-      "Bake for 55 minutes at 375°F (190°C), until it bubbles. Turn the oven off.",
+      "Bake for 70 minutes at 350°F (180°C), until a knife slides in easily. Turn the oven off.",
     ],
   },
   Recipe {

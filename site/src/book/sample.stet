@@ -79,18 +79,18 @@ const evenings: List<Evening> = [
   Evening { days_ago: 8, dish_id: "hash", note: "Good with an egg on top." },
   Evening { days_ago: 6, dish_id: "baked-salmon", note: "Twelve minutes was plenty." },
   Evening {
-    days_ago: 4,
+    days_ago: 5,
     dish_id: "ruths-soup",
     note: "Very nearly right. More pepper than seems wise.",
   },
-  Evening { days_ago: 3, dish_id: "grilled-cheese" },
   Evening {
-    days_ago: 1,
-    dish_id: "sausages",
+    days_ago: 4,
+    dish_id: "meat-sauce",
     outcome: :badly,
     trouble: :browning,
-    note: "Black outside. Lower heat, and don't answer the phone.",
+    note: "The meat went gray. Get the pan hotter, and leave it alone.",
   },
+  Evening { days_ago: 1, dish_id: "grilled-cheese" },
 ]
 
 pub fn diary_until(today: Date) -> Diary {

@@ -1,4 +1,4 @@
-// A list of suppers, as they stand in the diary.
+// Suppers as they stand in the diary, under the names of their months.
 import locale
 import widgets/dialog
 import ../pictures/dish_picture { DishPicture }
@@ -6,9 +6,12 @@ import ../rules/supper { Supper }
 import ../state/kitchen
 
 pub view Entries(suppers: [Supper]) {
-  <ul class="sheet entries" tabindex="-1">
-    for entry in suppers { <Entry entry={entry}/> }
-  </ul>
+  for month, entries in suppers.group_by(supper => supper.day.with_day(1)) key month.day_number() {
+    <h2>{locale.date(month, :month_and_year)}</h2>
+    <ul class="sheet entries" tabindex="-1">
+      for entry in entries { <Entry entry={entry}/> }
+    </ul>
+  }
 }
 
 view Entry(entry: Supper) {

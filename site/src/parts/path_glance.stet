@@ -7,7 +7,8 @@ pub view PathGlance() {
   <aside class="sheet row glance">
     if kitchen.goal is some(goal) {
       <div class="stack words">
-        <h2>"Toward {goal.name}"</h2>
+        <span class="eyebrow">"The dish you miss"</span>
+        <h2>{goal.name}</h2>
         <HowFar/>
         <a href="/path">"See the path"</a>
       </div>

@@ -52,6 +52,7 @@ view OtherSuggestion(suggestion: Suggestion) {
     <div class="stack">
       <h3>{suggestion.dish.name}</h3>
       <p class="muted">
+        if suggestion.reason == :on_the_path { "Next on your path. " }
         if suggestion.new_skill is some(skill) {
           "One new skill: {skill.phrase}."
         } else {

@@ -10,9 +10,10 @@ pub view Tonight() {
   live grown = progress.grown_on(kitchen.suppers, calendar.today)
 
   latest = kitchen.suppers.last_where(it => it.day == calendar.today) else return
+  has_arrived = kitchen.goal?.id == latest.dish_id and kitchen.arrived_on == calendar.today
 
   <aside class="sheet stack tonight">
-    <p><strong>"Today: {latest.dish_name}."</strong>" {remark(latest.outcome)}"</p>
+    <p><strong>"Today: {latest.dish_name}."</strong>" {remark(latest.outcome, has_arrived)}"</p>
     if not @grown.is_empty() {
       <ul>
         for (skill, stage) in @grown key skill {
@@ -23,10 +24,11 @@ pub view Tonight() {
   </aside>
 }
 
-table remark(outcome: Outcome) -> Str {
-  :well  => "That's a good supper, and you made it."
-  :so_so => "It was supper, and you'll know more next time."
-  :badly => "It happens to every cook. You haven't lost any of your skills."
+table remark(outcome: Outcome, has_arrived: Bool) -> Str {
+  :well  | true  => "That's the dish you missed, and you made it yourself."
+  :well  | false => "That's a good supper, and you made it."
+  :so_so | _     => "It was supper, and you'll know more next time."
+  :badly | _     => "It happens to every cook. You haven't lost any of your skills."
 }
 
 fn announce(skill: Skill, stage: Stage) -> Text {

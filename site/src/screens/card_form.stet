@@ -76,6 +76,9 @@ view CardForm(original: Recipe, back: Href) {
   }
 
   <form class="sheet form-width" on.input={@is_changed = true} on.submit={save()}>
+    <p class="muted">
+      "A name and its skills are enough. Once it's saved, you can add a photo of the card."
+    </p>
     <label>
       <span class="asks">"What's the dish called?"</span><input type="text" value={edit @name}/>
     </label>

@@ -1,16 +1,15 @@
-// Every supper so far, a month at a time.
-import locale
+// Every supper so far, newest first.
 import ../parts/entries { Entries }
 import ../parts/safekeeping { Safekeeping }
 import ../rules/history
 import ../state/kitchen
 import ./frame { Frame }
 
-const months_at_a_time = 3
+const suppers_at_a_time = 40
 
 view DiaryScreen() at "/diary" in Frame {
-  var months_shown = months_at_a_time
-  live months = history.newest_first(kitchen.suppers).group_by(supper => supper.day.with_day(1))
+  var count_shown = suppers_at_a_time
+  live newest_first = history.newest_first(kitchen.suppers)
   live dish_count = Set.of(kitchen.suppers.map(supper => supper.dish_id)).size
 
   <title>"Your diary"</title>
@@ -28,12 +27,9 @@ view DiaryScreen() at "/diary" in Frame {
   if kitchen.suppers.is_empty() {
     <p class="sheet empty">"Nothing is written here yet. After supper tonight, say how it went."</p>
   }
-  for month in @months.keys().first_items(@months_shown) key month.day_number() {
-    <h2>{locale.date(month, :month_and_year)}</h2>
-    <Entries suppers={@months.get(month) else []}/>
-  }
-  if @months.size > @months_shown {
-    <p><button on.click={@months_shown += months_at_a_time}>"Show earlier months"</button></p>
+  <Entries suppers={@newest_first.first_items(@count_shown)}/>
+  if kitchen.suppers.size > @count_shown {
+    <p><button on.click={@count_shown += suppers_at_a_time}>"Show earlier suppers"</button></p>
   }
   if not kitchen.is_sample { <Safekeeping/> }
 }

@@ -20,18 +20,17 @@ test "an empty diary says what to do" {
   expect open_tab("/diary").has_text(css(".empty"), "Nothing is written here yet.")
 }
 
-test "earlier months are a press away" {
+test "earlier suppers are a press away, each under its own month and year" {
   first = cooked(1, "omelet")
-  tab = open_diary("/diary", List.filled_by(4, i => Supper {
+  tab = open_diary("/diary", List.filled_by(41, i => Supper {
     ..first,
     id: "{i}",
-    day: first.day.plus_months(-4 * i) else first.day,
+    day: first.day.plus_months(i / 20 * -6) else first.day,
   }))
 
-  expect tab.count(css(".entry")) == 3
-  tab.click("Show earlier months")
-  expect tab.texts(css("main > h2"))
-    == ["February 2027", "October 2026", "June 2026", "February 2026"]
+  expect tab.count(css(".entry")) == 40
+  tab.click("Show earlier suppers")
+  expect tab.texts(css("main > h2")) == ["February 2027", "August 2026", "February 2026"]
 }
 
 test "a correction changes only what he changed" {

@@ -40,7 +40,7 @@ fn skills_away(recipe: Recipe) -> Int { recipe.dish.new_skills(kitchen.shown).si
 view Shelf(title: Str, recipes: [Recipe]) {
   if recipes.is_empty() { return }
 
-  <article>
+  <article class="shelf">
     <h2>{title}</h2>
     <ul class="tiles">
       for it in recipes key it.dish.id { <Tile recipe={it}/> }

@@ -1,5 +1,11 @@
-.brand { font: 600 1.45rem var(--font-heading) }
+.brand { font: 600 1.45rem var(--font-heading); white-space: nowrap }
 .brand img { width: 2.2rem; height: 2.2rem }
 
-.sample { padding: 0.6rem 1rem; border: 2px dashed var(--primary-text); border-radius: var(--radius) }
+.sample { margin-bottom: 1.75rem; padding: 0.6rem 1rem; border: 2px dashed var(--primary-text); border-radius: var(--radius) }
 .sample p { flex: 1 1 16rem }
+
+/* On a tablet the name and the five links only just share a line. */
+@media (width < 64rem) {
+  .brand { font-size: 1.2rem }
+  nav a { padding-inline: 0.45rem; column-gap: 0.3rem; font-size: 0.95rem }
+}

@@ -91,7 +91,7 @@ view StepTaken(milestone: history.Milestone) {
     <span class="tick"><Icon name={icons.check}/></span>
     <div>
       <h2>{supper.dish_name}</h2>
-      <p>"You showed {skills} on {locale.date(supper.day)}."</p>
+      <p>"Your first success at {skills}, on {locale.date(supper.day)}."</p>
     </div>
   </li>
 }

@@ -6,13 +6,13 @@ with test_tabs
 test "he picks a dish that he misses, and its first step is suggested" {
   tab = open_tab("/")
   tab.click("Choose a dish")
-  tab.click("Apple pie")
+  tab.click("Cheese and onion pie")
   expect tab.texts(css(".ahead h2, .ahead p")) == [
     "Ham and cheese salad",
     "Adds one skill: chopping.",
     "Baked potato with cheese",
     "Adds one skill: using the oven.",
-    "Apple pie",
+    "Cheese and onion pie",
     "Adds one skill: making pastry.",
   ]
   tab.click("Today")
@@ -30,9 +30,9 @@ test "the path shows what's behind him, and his note on a step that went wrong" 
     cooked(2, "hash"),
     cooked(7, "baked-potato", outcome: :badly, note: "Still hard"),
   ]
-  tab = open_diary("/path", suppers, missed_id: "apple-pie")
+  tab = open_diary("/path", suppers, missed_id: "cheese-pie")
   expect tab.texts(css(".taken h2, .taken p"))
-    == ["Corned beef hash", "You showed chopping on Feb 2, 2027."]
+    == ["Corned beef hash", "Your first success at chopping, on Feb 2, 2027."]
   expect tab.texts(css(".is-next h2, .is-next blockquote"))
     == ["Baked potato with cheese", "Still hard"]
   tab.click("Choose another dish")
@@ -43,11 +43,11 @@ test "the path shows what's behind him, and his note on a step that went wrong" 
 test "cooking what's suggested each day gets him from nothing to the dish that he misses" {
   tab = open_diary("/", [], missed_id: "beef-stew")
   var eaten = List<Text>()
-  for _ in 0..6 {
+  for day in 0..6 {
+    if day > 0 { wait(24h) }
     name = tab.texts(css(".best h2"))[0]
     write_down(tab, name, "Went well")
     eaten.push(name)
-    wait(24h)
   }
 
   // The eggs are a breather. The meat sauce makes three skills dependable, so none follows that.
@@ -60,6 +60,7 @@ test "cooking what's suggested each day gets him from nothing to the dish that h
     "Beef stew",
   ]
   expect tab.has_text(css(".how-far"), "You made it yourself on March 6, 2027")
+  expect tab.has_text(css(".tonight"), "the dish you missed")
   tab.click("See the path")
   expect tab.count(css(".ahead")) == 0
 }

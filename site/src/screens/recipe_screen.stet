@@ -97,7 +97,7 @@ view RecentTries(dish_id: Str) {
 
   if @tries.is_empty() { return }
 
-  <h2>"When you last made it"</h2>
+  <p class="eyebrow recent">"When you last made it"</p>
   <Entries suppers={@tries.first_items(5)}/>
 }
 

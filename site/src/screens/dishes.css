@@ -1,0 +1,1 @@
+.shelf { margin-top: 2rem }
