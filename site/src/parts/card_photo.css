@@ -1,2 +1,2 @@
 .photo { max-width: 44rem }
-img { display: block; width: 100% }
+.photo :global(button) { min-width: 3rem }

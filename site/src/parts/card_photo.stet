@@ -12,6 +12,7 @@ pub fn remove_photo(card_id: Str) -> Bool { await Storage.set_file(key_for(card_
 
 pub view CardPhoto(card_id: Text) {
   var photo: File? = none
+  var is_unreadable = false
 
   task load {
     match await Storage.get_file(key_for(card_id)) {
@@ -27,7 +28,7 @@ pub view CardPhoto(card_id: Text) {
     if not Files.content_type(file).starts_with("image/") {
       toasts.show("That file isn't a photo.", kind: :error)
     } else if await Storage.set_file(key_for(card_id), file) {
-      @photo = file
+      (@photo, @is_unreadable) = (file, false)
     } else {
       toasts.show("This browser couldn't save the photo.", kind: :error)
     }
@@ -49,8 +50,13 @@ pub view CardPhoto(card_id: Text) {
     <h2>"The card itself"</h2>
     if @photo is some(file) {
       <Zoomable class="photo" label="The recipe card">
-        <img file={file} alt="The handwritten recipe card"/>
+        <img file={file} alt="The handwritten recipe card" on.error={@is_unreadable = true}/>
       </Zoomable>
+      if @is_unreadable {
+        <p class="alert warning" role="alert">
+          "This browser can't show that photo. A JPEG should work."
+        </p>
+      }
     } else {
       <p class="muted">"Keep a photo of it here, and you can cook from the handwriting."</p>
     }

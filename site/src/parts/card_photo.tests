@@ -1,12 +1,15 @@
-import test_tabs { BrowserTab, css, open_tab, role }
+import codec
+import test_tabs { BrowserTab, becomes_true, css, open_tab, role }
 import ../screens/visits { add_card, saved }
 
 with test_tabs
 
-const drawing = `<svg xmlns="http://www.w3.org/2000/svg" width="500" height="300"/>`
+// This is a gray PNG, five pixels by three.
+const tiny_png =
+  "iVBORw0KGgoAAAANSUhEUgAAAAUAAAADCAAAAAB+XZokAAAADklEQVR42mO4AAIMSCQAbcIMMUupmP0AAAAASUVORK5CYII="
 
-fn choose_file(tab: BrowserTab, name: Str, content_type: Str) {
-  tab.add_file(name, content_type, drawing.bytes)
+fn choose_file(tab: BrowserTab, name: Str, content_type: Str, contents: [u8]) {
+  tab.add_file(name, content_type, contents)
   tab.type(css("input[type=file]"), name)
 }
 
@@ -14,15 +17,26 @@ test "a photo stays with its card, and goes when either is removed" {
   tab = open_tab("/")
   add_card(tab, "Scones", "Bake them")
   stored_as = key_for(saved(tab).cards[0].dish.id)
-  choose_file(tab, "letter.txt", "text/plain")
+  choose_file(tab, "letter.txt", "text/plain", "Dear Walter")
   expect tab.is_visible("That file isn't a photo.") and tab.stored_file(stored_as) is none
 
-  choose_file(tab, "card.svg", "image/svg+xml")
+  choose_file(tab, "card.png", "image/png", codec.from_base64(tiny_png) else panic("it's base64"))
   tab.reload()
-  expect tab.is_visible(role(:img, "The handwritten recipe card"))
+  expect becomes_true(
+    5s,
+    () => tab.bounding_box(role(:img, "The handwritten recipe card")).height == 3.0,
+  )
   expect tab.stored_file(stored_as) is not none
 
   tab.click(each("Remove the photo", "Remove this card"))
   tab.click("Remove it")
   expect tab.stored_file(stored_as) is none
+}
+
+test "he's told if the browser can't show a photo" {
+  tab = open_tab("/")
+  add_card(tab, "Scones", "Bake them")
+  choose_file(tab, "card.heic", "image/heic", "not a picture that a browser knows")
+  tab.fire_event(css(".photo img"), "error")
+  expect tab.has_text(css(".alert"), "can't show")
 }
