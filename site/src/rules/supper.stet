@@ -30,7 +30,9 @@ pub data Supper is Json {
 pub fn Supper.is_success_at(self, skill: Skill) -> Bool {
   claim if @outcome == :well { result == @skills.has(skill) }
   claim if @outcome == :badly or not @skills.has(skill) { not result }
-  claim if @outcome == :so_so and (@trouble is none or @trouble == skill) { not result }
+  claim if @outcome == :so_so and @skills.has(skill) {
+    result == (@trouble is not none and @trouble != skill)
+  }
 
   if not @skills.has(skill) { return false }
   match @outcome {

@@ -39,6 +39,7 @@ test "a recipe has his note, and a tip for each skill that's new" {
   tab = open_diary("/dishes/macaroni", [
     cooked(1, "boiled-eggs"),
     cooked(2, "macaroni", outcome: :badly, note: "Lumpy"),
+    cooked(3, "macaroni", outcome: :so_so),
   ])
   expect tab.texts(css(".skill-tags li, blockquote, .lesson strong"))
     == ["Boiling", "Making a sauce (new)", "Lumpy", "Making a sauce."]

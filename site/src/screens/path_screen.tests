@@ -29,6 +29,7 @@ test "the path shows what's behind him, and his note on a step that went wrong" 
     cooked(6, "chopped-salad"),
     cooked(2, "hash"),
     cooked(7, "baked-potato", outcome: :badly, note: "Still hard"),
+    cooked(8, "baked-potato", outcome: :so_so),
   ]
   tab = open_diary("/path", suppers, missed_id: "cheese-pie")
   expect tab.texts(css(".taken h2, .taken p"))
@@ -36,6 +37,7 @@ test "the path shows what's behind him, and his note on a step that went wrong" 
   expect tab.texts(css(".is-next h2, .is-next blockquote"))
     == ["Baked potato with cheese", "Still hard"]
   tab.click("Choose another dish")
+  expect tab.is_visible("Baked potato with cheese") and not tab.is_visible("Corned beef hash")
   tab.click("None for now")
   expect tab.texts(css("h1")) == ["Is there a dish you miss?"] and tab.address() == "/path"
 }
@@ -63,4 +65,18 @@ test "cooking what's suggested each day gets him from nothing to the dish that h
   expect tab.has_text(css(".tonight"), "the dish you missed")
   tab.click("See the path")
   expect tab.count(css(".ahead")) == 0
+}
+
+test "once the dish that he misses is within reach, he's told that he's ready" {
+  tab = open_diary(
+    "/",
+    [cooked(1, "chopped-salad"), cooked(2, "baked-potato")],
+    missed_id: "cheese-pie",
+  )
+  expect tab.texts(css(".best h2, .reason, .lesson strong, .how-far")) == [
+    "Cheese and onion pie",
+    "This is the one you've been working toward. You're ready to try it.",
+    "One new skill: making pastry.",
+    "You're ready to try it.",
+  ]
 }

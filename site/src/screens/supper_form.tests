@@ -65,3 +65,17 @@ test "two tabs that are filled in together both get their supper in" {
   for tab in tabs { tab.click("Save in the diary") }
   expect saved(tabs[0]).suppers.map(it => it.dish_id) == ["omelet", "hash"]
 }
+
+test "he's asked before leaving a supper or a card that he has begun" {
+  (address, field, question) = each(
+    ("/supper", "A note for next time", "Leave without saving this supper?"),
+    ("/dishes/new", "What goes in it?", "Leave without saving this card?"),
+  )
+  tab = open_tab(address)
+  tab.click("Cancel")
+  expect tab.browser_messages().is_empty()
+  tab.back()
+  tab.type(field, "Salt")
+  tab.click("Cancel")
+  expect tab.browser_messages() == [question]
+}
