@@ -64,7 +64,7 @@ pub fn stage(suppers: [Supper], skill: Skill) -> Stage {
     // The set's first three days are the three that the claim asks for.
     prove went_well_on(suppers, skill, days.key_at(0))
     prove went_well_on(suppers, skill, days.key_at(1))
-    prove went_well_on(suppers, skill, days.key_at(2))
+    prove went_well_on(suppers, skill, days.key_at(2))  // This one is only for the reader.
     return :dependable
   }
 
