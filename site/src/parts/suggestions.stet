@@ -71,14 +71,9 @@ view OtherSuggestion(suggestion: Suggestion) {
 }
 
 action choose(dish_id: Text) {
-  skip if running
-
   kitchen.choose(dish_id)
   Window.focus("best")
   Window.scroll_into_view("best")
-
-  // Another dish is now under the pointer, and the second half of a double click would choose it.
-  await sleep(600ms)
 }
 
 fn explain(suggestion: Suggestion) -> Text {
