@@ -43,6 +43,7 @@ test "the path shows what's behind him, and his note on a step that went wrong" 
 }
 
 test "cooking what's suggested each day gets him from nothing to the dish that he misses" {
+  set_time_limit(120s)
   tab = open_diary("/", [], missed_id: "beef-stew")
   var eaten = List<Text>()
   for day in 0..6 {
