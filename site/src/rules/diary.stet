@@ -23,6 +23,12 @@ pub data DayHasNotCome {}
 
 pub fn Diary.new() -> Diary { Diary { suppers: [], cards: [] } }
 
+spec fn is_replaced_at<T: Equal>(before: [T], after: [T], at: Int, item: T) -> Bool {
+  after.size == before.size and every i in 0..before.size {
+    if i == at { after[i] == item } else { after[i] == before[i] }
+  }
+}
+
 // Adds a supper, or corrects the one that has its id. A day that hasn't come is refused, since it
 // would let one evening count as several.
 pub fn Diary.write(edit self, supper: Supper, today: Date) {
@@ -30,6 +36,17 @@ pub fn Diary.write(edit self, supper: Supper, today: Date) {
   claim fails == (supper.day > today)
   claim if fails { identical(self, old self) } else { @suppers.has(supper) }
   claim every other in old @suppers { other.id == supper.id or @suppers.has(other) }
+
+  // A new supper goes last, and a correction stays in its place. Nothing else is added or moved,
+  // since the order decides which of a day's notes is the last.
+  claim if succeeds and is_new { @suppers == old @suppers + [supper] }
+  claim if succeeds and not is_new {
+    any at in 0..(old @suppers).size {
+      (old @suppers)[at].id == supper.id and is_replaced_at(old @suppers, @suppers, at, supper)
+    }
+  }
+
+  claim identical(self, Diary { ..old self, suppers: @suppers })
 
   // However a new supper went, it takes no skill away.
   claim every skill: Skill {
@@ -47,13 +64,23 @@ pub fn Diary.write(edit self, supper: Supper, today: Date) {
 
 pub fn Diary.remove_supper(edit self, id: Str) {
   claim @suppers == (old @suppers).filter(supper => supper.id != id)
+  claim identical(self, Diary { ..old self, suppers: @suppers })
 
   @suppers.retain(supper => supper.id != id)
 }
 
 // Adds a card, or replaces the one that has its id.
 pub fn Diary.save_card(edit self, card: Recipe) {
-  claim @cards.has(card) and @suppers == old @suppers
+  spec is_new = every other in old @cards { other.dish.id != card.dish.id }
+  claim @cards.has(card) and identical(self, Diary { ..old self, cards: @cards })
+
+  // His other cards stay as they were.
+  claim if is_new { @cards == old @cards + [card] }
+  claim if not is_new {
+    any at in 0..(old @cards).size {
+      (old @cards)[at].dish.id == card.dish.id and is_replaced_at(old @cards, @cards, at, card)
+    }
+  }
 
   match @cards.find_where(other => other.dish.id == card.dish.id) {
     some(at) => @cards[at] = card
@@ -62,7 +89,9 @@ pub fn Diary.save_card(edit self, card: Recipe) {
 }
 
 pub fn Diary.remove_card(edit self, id: Str) {
-  claim @suppers == old @suppers
+  claim @cards == (old @cards).filter(card => card.dish.id != id)
+  claim if old @missed_id == id { @missed_id is none } else { @missed_id == old @missed_id }
+  claim @suppers == old @suppers and @choice == old @choice
 
   @cards.retain(card => card.dish.id != id)
   if @missed_id == id { @missed_id = none }

@@ -37,3 +37,15 @@ test "a choice outlasts a supper that's written late, but not the next one" {
   diary.write(made(5, soup), february(5))
   expect diary.chosen_id() is none
 }
+
+test "changing or removing one card leaves the others, and the path to another" {
+  var diary = Diary()
+  for id in ["scones", "soup", "trifle"] { diary.save_card(Recipe { dish: dish_of(id, [:oven]) }) }
+  diary.missed_id = "trifle"
+  diary.save_card(Recipe { dish: soup })
+  expect diary.cards.map(card => card.dish)
+    == [dish_of("scones", [:oven]), soup, dish_of("trifle", [:oven])]
+  diary.remove_card("soup")
+  expect diary.cards.map(card => card.dish.id) == ["scones", "trifle"]
+  expect diary.missed_id == "trifle"
+}
