@@ -17,6 +17,10 @@ test "no two dishes share an id or a name" {
   expect Set.of(dishes.map(dish => dish.name)).size == dishes.size
 }
 
+test "every dish is tagged with skills, and names each once" {
+  for it in dishes { expect 1 <= it.skills.size == Set.of(it.skills).size }
+}
+
 test "every skill can be reached by the second supper" (skill: Skill) {
   first_skills = dishes.filter(dish => dish.skills.size == 1).map(dish => dish.skills[0])
   expect dishes.any(

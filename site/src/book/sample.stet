@@ -95,7 +95,10 @@ const evenings: List<Evening> = [
 
 pub fn diary_until(today: Date) -> Diary {
   var written = Diary()
-  for card in cards { written.save_card(card) }
+  for card in cards {
+    written.save_card(card) catch _ { panic("her cards are fit to save") }
+  }
+
   for evening in evenings {
     written.write(evening.to_supper(today), today) catch _ { panic("every evening is in the past") }
   }

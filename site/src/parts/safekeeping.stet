@@ -2,6 +2,7 @@
 import browser
 import json
 import uploads
+import ../rules/card { can_be_card }
 import ../rules/diary { Diary }
 import ../state/calendar
 import ../state/kitchen
@@ -23,7 +24,7 @@ pub view Safekeeping() {
       kitchen.bring_in(other)
       new_suppers = (kitchen.suppers.size - suppers).with_noun("supper", "suppers")
       new_cards = (kitchen.current.cards.size - cards).with_noun("card", "cards")
-      @report = "Added {new_suppers} and {new_cards}."
+      @report = "Added {new_suppers} and {new_cards}.{left_out_of(other)}"
     } else {
       @report = "That file isn't a copy of a diary, so nothing was changed."
     }
@@ -47,4 +48,13 @@ pub view Safekeeping() {
       <p class="report" role="status">{@report}</p>
     </div>
   </aside>
+}
+
+fn left_out_of(other: Diary) -> Text {
+  unfit = other.cards.count(it => not can_be_card(it.dish))
+  if unfit == 0 {
+    ""
+  } else {
+    " Left out {unfit.with_noun("damaged card", "damaged cards")}."
+  }
 }

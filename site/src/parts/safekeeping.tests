@@ -27,6 +27,19 @@ test "a copy carries the diary to another device, and keeps what's there" {
   expect saved(tab).missed_id == "quiche"
 }
 
+test "a copy's card with no skills, or with an id from the book, is left out, and he's told" {
+  tab = open_tab("/")
+  contents = `{"suppers": [], "cards": [`
+    + `{"dish": {"id": "trifle", "name": "Trifle", "skills": []}},`
+    + `{"dish": {"id": "boiled-eggs", "name": "Wellington", "skills": ["oven", "pastry"]}},`
+    + `{"dish": {"id": "scones", "name": "Scones", "skills": ["oven"]}}]}`
+  expect choose_copy(tab, contents) == "Added 0 suppers and 1 card. Left out 2 damaged cards."
+  expect saved(tab).cards.map(it => it.dish.name) == ["Scones"]
+  tab.click("Today")
+  expect tab.texts(css(".best h2, .other h3"))
+    == ["Scones", "Boiled eggs and toast", "Buttered spaghetti"]
+}
+
 test "some other file changes nothing" {
   tab = open_diary("/", [cooked(1, "omelet")])
   expect choose_copy(tab, each("Dear Walter", `{}`).bytes).contains("isn't a copy of a diary")

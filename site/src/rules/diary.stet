@@ -1,6 +1,7 @@
 // Everything that's saved, and the ways in which it can change.
 import json { Json }
 import time { Date }
+import ./card { can_be_card }
 import ./progress
 import ./recipe { Recipe }
 import ./skill { Skill }
@@ -16,10 +17,16 @@ pub type Diary {
   pub missed_id: Text? = none,
   pub choice: Choice? = none,
 }
+  // However a card comes in, it has skills and an id that isn't the book's. This can't be said of
+  // every Diary, since one that an earlier version saved with such a card must still be readable.
+  claim every method {
+    every it in @cards { (old @cards).has(it) or can_be_card(it.dish) }
+  }
 
 pub Diary is Json
 
 pub data DayHasNotCome {}
+pub data UnfitCard {}
 
 pub fn Diary.new() -> Diary { Diary { suppers: [], cards: [] } }
 
@@ -72,16 +79,19 @@ pub fn Diary.remove_supper(edit self, id: Str) {
 // Adds a card, or replaces the one that has its id.
 pub fn Diary.save_card(edit self, card: Recipe) {
   spec is_new = every other in old @cards { other.dish.id != card.dish.id }
-  claim @cards.has(card) and identical(self, Diary { ..old self, cards: @cards })
+  claim succeeds == can_be_card(card.dish)
+  claim if fails { identical(self, old self) } else { @cards.has(card) }
+  claim identical(self, Diary { ..old self, cards: @cards })
 
   // His other cards stay as they were.
-  claim if is_new { @cards == old @cards + [card] }
-  claim if not is_new {
+  claim if succeeds and is_new { @cards == old @cards + [card] }
+  claim if succeeds and not is_new {
     any at in 0..(old @cards).size {
       (old @cards)[at].dish.id == card.dish.id and is_replaced_at(old @cards, @cards, at, card)
     }
   }
 
+  if not can_be_card(card.dish) { fail UnfitCard {} }
   match @cards.find_where(other => other.dish.id == card.dish.id) {
     some(at) => @cards[at] = card
     none => @cards.push(card)
@@ -107,6 +117,7 @@ pub fn Diary.bring_in(edit self, other: Diary) {
   }
 
   for card in other.cards {
+    if not can_be_card(card.dish) { continue }
     if not @cards.any(it => it.dish.id == card.dish.id) { @cards.push(card) }
   }
 

@@ -49,3 +49,11 @@ test "changing or removing one card leaves the others, and the path to another" 
   expect diary.cards.map(card => card.dish.id) == ["scones", "trifle"]
   expect diary.missed_id == "trifle"
 }
+
+test "a card can't be saved with no skills, or with an id from the book" {
+  var diary = Diary()
+  diary.save_card(Recipe { dish: soup })
+  unfit = each(dish_of("soup", []), dish_of("omelet", [:frying]))
+  expect diary.save_card(Recipe { dish: unfit }) fails UnfitCard {}
+  expect diary.cards == [Recipe { dish: soup }]
+}

@@ -71,7 +71,7 @@ view CardForm(original: Recipe, back: Href) {
   fn save() {
     @has_tried_saving = true
     if problem_with(@card.dish) is not none { return }
-    kitchen.save_card(@card)
+    kitchen.save_card(@card) catch _ { panic("the form has checked the card") }
     router.replace("/dishes/{original.dish.id}")
   }
 

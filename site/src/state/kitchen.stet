@@ -92,6 +92,7 @@ pub fn miss(dish_id: Text?) { change(it => it.missed_id = dish_id) }
 
 pub fn remove_supper(id: Str) { change(it => it.remove_supper(id)) }
 
+// Fails if the card is unfit, as one with no skills is.
 pub fn save_card(card: Recipe) { change(it => it.save_card(card)) }
 
 pub fn remove_card(id: Str) { change(it => it.remove_card(id)) }

@@ -1,0 +1,32 @@
+// What a recipe card needs to go in the diary, whether it comes from the form or from a copy.
+import ../book/book
+import ./dish { Dish }
+
+pub fn is_in_book(dish_id: Str) -> Bool {
+  claim result == any recipe in book.recipes { recipe.dish.id == dish_id }
+
+  book.recipes.any(recipe => recipe.dish.id == dish_id)
+}
+
+pub fn can_be_card(dish: Dish) -> Bool {
+  // Every dish is tagged with skills, and no card can be taken for a dish in the book.
+  claim if result { dish.skills.size >= 1 and not is_in_book(dish.id) }
+
+  // A skill that's named twice would make the dish seem bigger than it is.
+  is_tagged = not dish.skills.is_empty() and Set.of(dish.skills).size == dish.skills.size
+
+  // A card's page is at /dishes/ID, and with either of these ids that's another screen.
+  has_a_page = dish.id != "" and dish.id != "new"
+  is_tagged and has_a_page and not dish.name.is_blank() and not is_in_book(dish.id)
+}
+
+test can_be_card {
+  Dish { id: "scones", name: "Scones", skills: [:oven] }                 => true
+  Dish { id: "scones", name: "Scones", skills: [:pastry, :oven] }        => true
+  Dish { id: "scones", name: "Scones", skills: [] }                      => false
+  Dish { id: "scones", name: "Scones", skills: [:oven, :pastry, :oven] } => false
+  Dish { id: "scones", name: " ", skills: [:oven] }                      => false
+  Dish { id: "omelet", name: "Scones", skills: [:oven] }                 => false
+  Dish { id: "new", name: "Scones", skills: [:oven] }                    => false
+  Dish { id: "", name: "Scones", skills: [:oven] }                       => false
+}
