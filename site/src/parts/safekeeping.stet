@@ -1,6 +1,7 @@
 // Saving the diary as a file, and bringing one in from a file.
 import browser
 import json
+import locale
 import uploads
 import ../rules/card { can_be_card }
 import ../rules/diary { Diary }
@@ -51,10 +52,17 @@ pub view Safekeeping() {
 }
 
 fn left_out_of(other: Diary) -> Text {
+  var words = ""
   unfit = other.cards.count(it => not can_be_card(it.dish))
-  if unfit == 0 {
-    ""
-  } else {
-    " Left out {unfit.with_noun("damaged card", "damaged cards")}."
+  if unfit > 0 {
+    words.add(" Left out {unfit.with_noun("damaged card", "damaged cards")}.")
   }
+
+  early = other.suppers.count(it => it.day > calendar.today)
+  if early > 0 {
+    words.add(" Left out {early.with_noun("supper", "suppers")} dated after today,")
+    words.add(" which is {locale.date(calendar.today, :long)} by this device's clock.")
+  }
+
+  words
 }

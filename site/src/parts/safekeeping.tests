@@ -1,4 +1,7 @@
-import test_tabs { BrowserTab, css, open_tab }
+import json
+import test_tabs { BrowserTab, css, open_tab, wait }
+import time { Date }
+import ../rules/supper { Supper }
 import ../screens/visits { add_card, cooked, open_diary, saved, write_down }
 
 with test_tabs
@@ -38,6 +41,26 @@ test "a copy's card with no skills, or with an id from the book, is left out, an
   tab.click("Today")
   expect tab.texts(css(".best h2, .other h3"))
     == ["Scones", "Boiled eggs and toast", "Buttered spaghetti"]
+}
+
+test "a copy's supper from tomorrow waits for its day, and doesn't hide tonight's note" {
+  tab = open_tab("/")
+  var other = Diary()
+  for day in [1, 2] {
+    date = Date.of(2027, 3, day) else panic("March has that day")
+    other.write(Supper { ..cooked(day, "omelet", note: "More salt"), day: date }, date)
+  }
+
+  contents = json.encode(other)
+  expect choose_copy(tab, contents)
+    == "Added 1 supper and 0 cards. Left out 1 supper dated after today, which is March 1, 2027 by this device's clock."
+  write_down(tab, "Cheese omelet", "Went well", note: "Less salt")
+  tab.visit("/dishes/omelet")
+  expect tab.texts(css("blockquote")) == ["Less salt"]
+
+  tab.close()
+  wait(24h)
+  expect choose_copy(open_tab("/"), contents) == "Added 1 supper and 0 cards."
 }
 
 test "some other file changes nothing" {

@@ -22,6 +22,16 @@ pub type Diary {
   claim every method {
     every it in @cards { (old @cards).has(it) or can_be_card(it.dish) }
   }
+  // Only writing or removing a supper can touch those that are there, so nothing else can take a
+  // skill away.
+  claim every method except [write, remove_supper] { @suppers.starts_with(old @suppers) }
+  // Nothing gets in twice, so a correction or a removal is always of the one that he meant.
+  claim every method {
+    if has_each_supper_once(old @suppers) { has_each_supper_once(@suppers) }
+  }
+  claim every method {
+    if has_each_card_once(old @cards) { has_each_card_once(@cards) }
+  }
 
 pub Diary is Json
 
@@ -29,6 +39,18 @@ pub data DayHasNotCome {}
 pub data UnfitCard {}
 
 pub fn Diary.new() -> Diary { Diary { suppers: [], cards: [] } }
+
+spec fn has_each_supper_once(suppers: [Supper]) -> Bool {
+  every later in 0..suppers.size {
+    every earlier in 0..later { suppers[earlier].id != suppers[later].id }
+  }
+}
+
+spec fn has_each_card_once(cards: [Recipe]) -> Bool {
+  every later in 0..cards.size {
+    every earlier in 0..later { cards[earlier].dish.id != cards[later].dish.id }
+  }
+}
 
 spec fn is_replaced_at<T: Equal>(before: [T], after: [T], at: Int, item: T) -> Bool {
   after.size == before.size and every i in 0..before.size {
@@ -107,13 +129,48 @@ pub fn Diary.remove_card(edit self, id: Str) {
   if @missed_id == id { @missed_id = none }
 }
 
+spec fn is_wanted(supper: Supper, written: [Supper], today: Date) -> Bool {
+  supper.day <= today and every it in written { it.id != supper.id }
+}
+
 // Adds the suppers and cards that only `other` has. Where both have one, this diary's is kept.
-pub fn Diary.bring_in(edit self, other: Diary) {
+// It leaves out what he couldn't have written down himself.
+pub fn Diary.bring_in(edit self, other: Diary, today: Date) {
   claim @suppers.starts_with(old @suppers) and @cards.starts_with(old @cards)
 
+  // Nothing that's sound is missing afterward.
+  claim every supper in other.suppers {
+    supper.day > today or any kept in @suppers { kept.id == supper.id }
+  }
+
+  claim every card in other.cards {
+    not can_be_card(card.dish) or any kept in @cards { kept.dish.id == card.dish.id }
+  }
+
+  // Nothing is made up, and no supper comes in from a day that hasn't come.
+  claim every supper in @suppers {
+    (old @suppers).has(supper) or (other.suppers.has(supper) and supper.day <= today)
+  }
+
+  claim every card in @cards { (old @cards).has(card) or other.cards.has(card) }
+
+  // The suppers keep the copy's order, which decides the last note of a day.
+  claim if has_each_supper_once(other.suppers) {
+    @suppers == old @suppers + other.suppers.filter(it => is_wanted(it, old @suppers, today))
+  }
+
+  claim @missed_id == if old @missed_id is none { other.missed_id } else { old @missed_id }
+  claim @choice == old @choice
+
   var ids = Set.of(@suppers.map(supper => supper.id))
-  for supper in other.suppers {
-    if ids.add(supper.id) { @suppers.push(supper) }
+  for at, supper in other.suppers {
+    invariant every id: Text {
+      ids.has(id) == any kept in @suppers { kept.id == id }
+    }
+
+    invariant every seen in other.suppers[..at] { seen.day > today or ids.has(seen.id) }
+
+    if supper.day <= today and ids.add(supper.id) { @suppers.push(supper) }
   }
 
   for card in other.cards {
@@ -133,4 +190,9 @@ pub fn Diary.next_supper_day(self, today: Date) -> Date {
 pub fn Diary.chosen_id(self) -> Text? {
   choice = try @choice
   if @suppers.any(supper => supper.day >= choice.day) { none } else { choice.dish_id }
+}
+
+// A copy that he saves reads back as the diary that it was, and so does what the browser keeps.
+pub proof fn a_saved_diary_reads_back(diary: Diary) {
+  claim json.try_decode<Diary>(json.encode(diary)) == diary
 }

@@ -57,3 +57,22 @@ test "a card can't be saved with no skills, or with an id from the book" {
   expect diary.save_card(Recipe { dish: unfit }) fails UnfitCard {}
   expect diary.cards == [Recipe { dish: soup }]
 }
+
+test "a copy adds what's missing, once and in its order, and changes nothing of his" {
+  (his, first, second) = (made(2, soup, note: "Mine"), made(4, soup), made(1, soup))
+  scones = Recipe { dish: dish_of("scones", [:oven]) }
+  var diary = Diary { suppers: [his], cards: [Recipe { dish: soup }], missed_id: "soup" }
+  other = Diary {
+    suppers: [made(5, soup), first, made(2, soup), second, made(4, soup, note: "Twice")],
+    cards: [Recipe { dish: soup, author: "Ruth" }, scones, Recipe { ..scones, author: "Twice" }],
+    missed_id: "scones",
+    choice: Choice { dish_id: "scones", day: february(4) },
+  }
+
+  diary.bring_in(other, february(4))
+  expect diary == Diary {
+    suppers: [his, first, second],
+    cards: [Recipe { dish: soup }, scones],
+    missed_id: "soup",
+  }
+}

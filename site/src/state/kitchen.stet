@@ -97,4 +97,7 @@ pub fn save_card(card: Recipe) { change(it => it.save_card(card)) }
 
 pub fn remove_card(id: Str) { change(it => it.remove_card(id)) }
 
-pub fn bring_in(other: Diary) { change(it => it.bring_in(other)) }
+pub fn bring_in(other: Diary) {
+  today = calendar.today
+  change(it => it.bring_in(other, today))
+}
