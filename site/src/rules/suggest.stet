@@ -19,6 +19,14 @@ pub type Suggestion {
   last_made: Date?,
 }
 
+spec fn is_ready_for(dish: Dish, suppers: [Supper]) -> Bool {
+  every a in dish.skills {
+    every b in dish.skills {
+      a == b or progress.has_shown(suppers, a) or progress.has_shown(suppers, b)
+    }
+  }
+}
+
 // Returns every dish that's within reach, best first. If he has `chosen` one of them, it leads.
 pub fn suggest(
   dishes: [Dish],
@@ -40,8 +48,20 @@ pub fn suggest(
     history.is_last_noted(suggestion.last_noted, suppers, suggestion.dish.id)
   }
 
-  // However badly things have gone, he's offered something, as long as there's a one-skill dish.
+  // Every dish that's within reach is offered, once, and no other.
   claim every suggestion in result { dishes.has(suggestion.dish) }
+  claim every dish in dishes {
+    is_ready_for(dish, suppers) == any suggestion in result { suggestion.dish == dish }
+  }
+
+  claim result.size == dishes.count(dish => is_ready_for(dish, suppers))
+
+  // The one that he chose comes first.
+  claim if any dish in dishes { dish.id == chosen and is_ready_for(dish, suppers) } {
+    result.first() is some(best) and best.dish.id == chosen
+  }
+
+  // However badly things have gone, he's offered something, as long as there's a one-skill dish.
   claim if any dish in dishes { dish.skills.size <= 1 } { not result.is_empty() }
 
   shown = progress.shown_skills(suppers)

@@ -63,3 +63,8 @@ test "his own choice leads, unless it's out of reach" {
   expect suggest(menu, [], february(1), chosen: "toast")[0].dish == toast
   expect suggest(menu, [], february(1), chosen: "pie")[0].dish == eggs
 }
+
+test "his choice leads even if he has just made it, and the rest keep their order" {
+  expect suggest(menu, [made(1, eggs)], february(2), chosen: "eggs").map(it => it.dish)
+    == [eggs, salad, pasta, toast, mash]
+}
