@@ -8,16 +8,18 @@ pub fn is_in_book(dish_id: Str) -> Bool {
   book.recipes.any(recipe => recipe.dish.id == dish_id)
 }
 
+// A card's page is at /dishes/ID, which for some ids is another dish's page or another screen.
+pub fn has_its_own_page(dish: Dish) -> Bool {
+  dish.id != "" and dish.id != "new" and not is_in_book(dish.id)
+}
+
 pub fn can_be_card(dish: Dish) -> Bool {
   // Every dish is tagged with skills, and no card can be taken for a dish in the book.
   claim if result { dish.skills.size >= 1 and not is_in_book(dish.id) }
 
   // A skill that's named twice would make the dish seem bigger than it is.
   is_tagged = not dish.skills.is_empty() and Set.of(dish.skills).size == dish.skills.size
-
-  // A card's page is at /dishes/ID, and with either of these ids that's another screen.
-  has_a_page = dish.id != "" and dish.id != "new"
-  is_tagged and has_a_page and not dish.name.is_blank() and not is_in_book(dish.id)
+  is_tagged and has_its_own_page(dish) and not dish.name.is_blank()
 }
 
 test can_be_card {

@@ -1,7 +1,7 @@
 // Everything that's saved, and the ways in which it can change.
 import json { Json }
 import time { Date }
-import ./card { can_be_card }
+import ./card { can_be_card, has_its_own_page, is_in_book }
 import ./progress
 import ./recipe { Recipe }
 import ./skill { Skill }
@@ -179,6 +179,16 @@ pub fn Diary.bring_in(edit self, other: Diary, today: Date) {
   }
 
   if @missed_id is none { @missed_id = other.missed_id }
+}
+
+// The cards to show beside the book. An earlier version may have taken in one with a book's id.
+pub fn Diary.listed_cards(self) -> List<Recipe> {
+  claim every card in result { @cards.has(card) and not is_in_book(card.dish.id) }
+  claim every card in @cards {
+    if can_be_card(card.dish) { result.has(card) }
+  }
+
+  @cards.filter(card => has_its_own_page(card.dish))
 }
 
 // The day to suggest a dish for: today, until today's supper has been written down.

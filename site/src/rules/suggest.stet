@@ -19,8 +19,9 @@ pub type Suggestion {
   last_made: Date?,
 }
 
+// Nothing is known of how hard a dish with no skills is, so he's never taken to be ready for one.
 spec fn is_ready_for(dish: Dish, suppers: [Supper]) -> Bool {
-  every a in dish.skills {
+  dish.skills.size >= 1 and every a in dish.skills {
     every b in dish.skills {
       a == b or progress.has_shown(suppers, a) or progress.has_shown(suppers, b)
     }
@@ -62,13 +63,13 @@ pub fn suggest(
   }
 
   // However badly things have gone, he's offered something, as long as there's a one-skill dish.
-  claim if any dish in dishes { dish.skills.size <= 1 } { not result.is_empty() }
+  claim if any dish in dishes { dish.skills.size == 1 } { not result.is_empty() }
 
   shown = progress.shown_skills(suppers)
   outlook = Outlook(suppers, heading)
   var found = List<Suggestion>()
   for dish in dishes {
-    if not dish.is_within_reach(shown) { continue }
+    if dish.skills.is_empty() or not dish.is_within_reach(shown) { continue }
     last_time = history.last_time(suppers, dish.id)
     found.push(Suggestion {
       dish,

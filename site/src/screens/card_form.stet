@@ -16,7 +16,7 @@ view NewCard() at "/dishes/new" in Frame {
   // The cards are likely all to be hers, so he needn't type her name each time.
   var blank = Recipe {
     dish: Dish { id: page.uuid(), name: "", skills: [] },
-    author: kitchen.current.cards.last()?.author else "",
+    author: kitchen.cards.last()?.author else "",
   }
 
   <title>"Add a recipe card"</title>

@@ -63,3 +63,35 @@ test "changing or removing a card leaves what he showed by making it" {
   tab.click("Save in the diary")
   expect saved(tab).suppers[0].skills == [:sauce] and tab.is_visible("More mustard")
 }
+
+test "a card that was once saved with no skills isn't suggested until he ticks one" {
+  tab = open_tab("/")
+  tab.store(
+    :unsent,
+    "diary",
+    `{"suppers": [], "cards": [{"dish": {"id": "trifle", "name": "Trifle", "skills": []}}]}`,
+  )
+  tab.reload()
+  expect tab.texts(css(".best h2, .other h3"))
+    == ["Boiled eggs and toast", "Buttered spaghetti", "Ham and cheese salad"]
+  tab.visit("/dishes/trifle")
+  tab.click("Change this card")
+  tab.click(role(:checkbox, "Whisking"))
+  tab.click("Save the card")
+  tab.click("Today")
+  expect tab.texts(css(".best h2, .lesson strong")) == ["Trifle", "One new skill: whisking."]
+}
+
+test "a card that was once saved with an id from the book doesn't pass for the book's dish" {
+  tab = open_tab("/")
+  tab.store(
+    :unsent,
+    "diary",
+    `{"suppers": [], "cards": [{"dish": {"id": "boiled-eggs", "name": "Pie", "skills": ["oven", "pastry"]}}]}`,
+  )
+  tab.reload()
+  tab.click("Show me the recipe")
+  expect tab.texts(css("h1, .alert")) == ["Boiled eggs and toast"]
+  write_down(tab, "Boiled eggs and toast", "Went well")
+  expect saved(tab).suppers[0].skills == [:boiling] and saved(tab).cards.size == 1
+}

@@ -36,7 +36,7 @@ view ChangeGoal() at "/path/choose" in Frame {
 
 view GoalChooser() {
   // His own cards come first, and then the book from its biggest dishes down.
-  live recipes = (kitchen.current.cards + book.recipes.reversed()).filter(
+  live recipes = (kitchen.cards + book.recipes.reversed()).filter(
     it => history.first_went_well(kitchen.suppers, it.dish.id) is none
   )
 

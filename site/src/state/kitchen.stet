@@ -25,7 +25,8 @@ pub live is_sample = @sample_diary is not none
 pub live current = @sample_diary else @store.value
 pub live suppers = @current.suppers
 pub live shown = progress.shown_skills(@suppers)
-pub live recipes = @current.cards + book.recipes
+pub live cards = @current.listed_cards()
+pub live recipes = @cards + book.recipes
 pub live dishes = @recipes.map(recipe => recipe.dish)
 pub live next_day = @current.next_supper_day(calendar.today)
 
@@ -59,7 +60,7 @@ pub fn recipe_for(dish_id: Str) -> Recipe? {
 
 // This is none for a dish from the book, which can't be changed.
 pub fn card_for(dish_id: Str) -> Recipe? {
-  @current.cards.first_where(card => card.dish.id == dish_id)
+  @cards.first_where(card => card.dish.id == dish_id)
 }
 
 // A supper can outlast its recipe card.
