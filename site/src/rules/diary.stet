@@ -191,15 +191,16 @@ pub fn Diary.listed_cards(self) -> List<Recipe> {
   @cards.filter(card => has_its_own_page(card.dish))
 }
 
-// The day to suggest a dish for: today, until today's supper has been written down.
-pub fn Diary.next_supper_day(self, today: Date) -> Date {
-  if @suppers.any(supper => supper.day == today) { today.plus_days(1) else today } else { today }
-}
-
 // A choice stands until he next cooks, since he may have shopped for it.
-pub fn Diary.chosen_id(self) -> Text? {
+pub fn Diary.chosen_id(self, today: Date) -> Text? {
+  claim if @choice is some(made) and every it in @suppers { it.day < made.day or it.day > today } {
+    result == made.dish_id
+  } else {
+    result is none
+  }
+
   choice = try @choice
-  if @suppers.any(supper => supper.day >= choice.day) { none } else { choice.dish_id }
+  if @suppers.any(supper => choice.day <= supper.day <= today) { none } else { choice.dish_id }
 }
 
 // A copy that he saves reads back as the diary that it was, and so does what the browser keeps.

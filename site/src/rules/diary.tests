@@ -1,4 +1,5 @@
 import ./examples { dish_of, february, made }
+import ./history
 
 const soup = dish_of("soup", [:simmering])
 
@@ -6,8 +7,8 @@ test "a supper can't be written for a day that hasn't come" {
   var diary = Diary()
   expect diary.write(made(3, soup), february(2)) fails DayHasNotCome {}
   diary.write(made(2, soup), february(2))
-  expect diary.next_supper_day(february(2)) == february(3)
-  expect diary.next_supper_day(february(3)) == february(3)
+  expect history.next_supper_day(diary.suppers, february(2)) == february(3)
+  expect history.next_supper_day(diary.suppers, february(3)) == february(3)
 }
 
 test "writing a supper again corrects it in its place" {
@@ -33,9 +34,9 @@ test "a choice outlasts a supper that's written late, but not the next one" {
   var diary = Diary()
   diary.choice = Choice { dish_id: "stew", day: february(5) }
   diary.write(made(4, soup), february(5))
-  expect diary.chosen_id() == "stew"
+  expect diary.chosen_id(february(5)) == "stew"
   diary.write(made(5, soup), february(5))
-  expect diary.chosen_id() is none
+  expect diary.chosen_id(february(5)) is none
 }
 
 test "changing or removing one card leaves the others, and the path to another" {

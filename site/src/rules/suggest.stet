@@ -1,4 +1,4 @@
-// Chooses the dishes to suggest for a day.
+// Chooses the dishes to suggest for his next supper.
 import time { Date }
 import ./dish { Dish }
 import ./history
@@ -32,7 +32,7 @@ spec fn is_ready_for(dish: Dish, suppers: [Supper]) -> Bool {
 pub fn suggest(
   dishes: [Dish],
   suppers: [Supper],
-  day: Date,
+  today: Date,
   heading: Heading? = none,
   chosen: Text? = none,
 ) -> List<Suggestion> {
@@ -46,7 +46,7 @@ pub fn suggest(
 
   // His last note comes with it.
   claim every suggestion in result {
-    history.is_last_noted(suggestion.last_noted, suppers, suggestion.dish.id)
+    history.is_last_noted(suggestion.last_noted, suppers, suggestion.dish.id, today)
   }
 
   // Every dish that's within reach is offered, once, and no other.
@@ -75,11 +75,12 @@ pub fn suggest(
       dish,
       reason: outlook.reason_for(dish, last_time),
       new_skill: dish.new_skills(shown).first(),
-      last_noted: history.last_noted(suppers, dish.id),
+      last_noted: history.last_noted(suppers, dish.id, today),
       last_made: last_time?.day,
     })
   }
 
+  day = history.next_supper_day(suppers, today)
   best_first(found, outlook, day).sorted_by(suggestion => suggestion.dish.id != chosen)
 }
 

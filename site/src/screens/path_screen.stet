@@ -11,6 +11,7 @@ import ../pictures/dish_picture { DishPicture }
 import ../rules/dish { Dish }
 import ../rules/history
 import ../rules/path
+import ../state/calendar
 import ../state/kitchen
 import ./frame { Frame }
 
@@ -109,7 +110,7 @@ view StepAhead(stop: path.Stop, is_next: Bool) {
           "Nothing new to learn."
         }
       </p>
-      <NoteSlip noted={history.last_noted(kitchen.suppers, stop.dish.id)}/>
+      <NoteSlip noted={history.last_noted(kitchen.suppers, stop.dish.id, calendar.today)}/>
     </div>
   </li>
 }

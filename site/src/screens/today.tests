@@ -1,5 +1,6 @@
 import test_tabs { css, open_tab }
-import ./visits { cooked, open_diary }
+import ../rules/supper { Supper }
+import ./visits { cooked, open_diary, write_down }
 
 with test_tabs
 
@@ -28,6 +29,19 @@ test "a suggested repeat has his last note beside it" {
   tab.click("Make this instead: Boiled eggs and toast")
   expect tab.texts(css(".other blockquote")) == ["Use the lid"]
   expect tab.count(css(".best blockquote")) == 0
+}
+
+test "a supper that's already dated next year hides neither tonight's note nor his choice" {
+  eggs = cooked(1, "fried-egg", outcome: :badly, note: "Misdated")
+  next_year = eggs.day.plus_days(365) else panic("there's a next year")
+  tab = open_diary("/", [Supper { ..eggs, day: next_year }], missed_id: "omelet")
+  write_down(tab, "Fried egg on toast", "So-so", note: "Use the lid")
+  tab.click("Path")
+  expect tab.texts(css(".is-next h2, blockquote")) == ["Fried egg on toast", "Use the lid"]
+  tab.click("Fried egg on toast")
+  expect tab.texts(css("blockquote")) == ["Use the lid"]
+  tab.click("Make this next")
+  expect tab.texts(css(".best h2, .best blockquote")) == ["Fried egg on toast", "Use the lid"]
 }
 
 test "the dish that he picks is still there after a reload" {

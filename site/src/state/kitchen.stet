@@ -28,7 +28,7 @@ pub live shown = progress.shown_skills(@suppers)
 pub live cards = @current.listed_cards()
 pub live recipes = @cards + book.recipes
 pub live dishes = @recipes.map(recipe => recipe.dish)
-pub live next_day = @current.next_supper_day(calendar.today)
+pub live next_day = history.next_supper_day(@suppers, calendar.today)
 
 // The dish that he misses, and the day that it first went well.
 pub live goal = @dishes.first_where(dish => dish.id == @current.missed_id)
@@ -48,7 +48,7 @@ pub live stops: List<Stop> = if @goal is some(goal) and @arrived_on is none {
 }
 
 pub live suggestions =
-  suggest.suggest(@dishes, @suppers, @next_day, heading: heading(), chosen: @current.chosen_id())
+  suggest.suggest(@dishes, @suppers, calendar.today, heading: heading(), chosen: @current.chosen_id(calendar.today))
 
 fn heading() -> Heading? {
   Heading { goal_id: (try @goal).id, next_id: (try @stops.first()).dish.id }
