@@ -1,4 +1,5 @@
 // Lays out easier dishes that lead to one that he misses, a skill at a time.
+import ../book/book
 import ./dish { Dish }
 import ./distance { Distances }
 import ./skill { Skill }
@@ -20,8 +21,36 @@ spec fn adds_one_skill_each(steps: [Step], shown: [Skill]) -> Bool {
   }
 }
 
+// The skill is in a dish by itself, or with one other that is.
+spec fn teaches(dishes: [Dish], skill: Skill) -> Bool {
+  any dish in dishes {
+    dish.skills.has(skill) and dish.skills.size <= 2 and every other in dish.skills {
+      other == skill or any first in dishes { first.skills.size == 1 and first.skills[0] == other }
+    }
+  }
+}
+
+spec fn teaches_every_skill(dishes: [Dish]) -> Bool {
+  every skill: Skill { teaches(dishes, skill) }
+}
+
+// No dish that's within reach has anything new.
+spec fn is_stuck(dishes: [Dish], known: [Skill]) -> Bool {
+  every dish in dishes {
+    if dish.is_within_reach(known) {
+      every skill in dish.skills { known.has(skill) }
+    }
+  }
+}
+
+proof fn stuck_only_once_taught(dishes: [Dish], easier: [Dish], known: [Skill], skill: Skill) {
+  require every dish in dishes { dish.skills.size > 2 or easier.has(dish) }
+  claim if teaches(dishes, skill) and is_stuck(easier, known) { known.has(skill) }
+}
+
 // Returns the dishes to make before the goal, or none if `dishes` offers no way there.
-pub fn path_to(goal: Dish, dishes: [Dish], shown: [Skill]) -> List<Step>? {
+fn path_to(goal: Dish, dishes: [Dish], shown: [Skill]) -> List<Step>? {
+  claim if teaches_every_skill(dishes) { result is not none }
   claim if result is some(steps) { adds_one_skill_each(steps, shown) }
 
   // No step takes more skills than the goal does.
@@ -56,6 +85,12 @@ pub fn path_to(goal: Dish, dishes: [Dish], shown: [Skill]) -> List<Step>? {
 
     invariant adds_one_skill_each(path, shown)
 
+    prove every skill: Skill {
+      if teaches(dishes, skill) and is_stuck(easier, known) { known.has(skill) }
+    } by {
+      stuck_only_once_taught(dishes, easier, known, skill)
+    }
+
     step = try next_step(goal, easier, known, distances)
     known.push(step.teaches)
     path.push(step)
@@ -74,6 +109,8 @@ fn next_step(goal: Dish, dishes: [Dish], known: [Skill], distances: Distances) -
     }
   }
 
+  claim if result is none { is_stuck(dishes, known) }
+
   steps = dishes.filter_map(dish => as_step(dish, known))
   steps.min_by(step => {
     steps_left = distances.starting_with(known.list() + [step.teaches]) else Int.max_value()
@@ -88,12 +125,66 @@ fn as_step(dish: Dish, known: [Skill]) -> Step? {
   Step { dish, teaches: try dish.new_skills(known).first() }
 }
 
-// A dish that lies ahead, which is a step or the goal itself. The goal may need nothing new.
-pub data Stop { dish: Dish, new_skill: Skill? }
+// A dish that lies ahead, which is a step or the goal itself. The goal may need nothing new. Only
+// this module can make a Stop, so whatever the page shows as one came from `stops`.
+pub type Stop { pub readonly dish: Dish, pub readonly new_skill: Skill? }
 
-// The steps and then the goal, as they're shown.
-pub fn stops(steps: [Step], goal: Dish, shown: [Skill]) -> List<Stop> {
+// The steps and then the goal, as they're shown, or none if `dishes` offers no way there.
+pub fn stops(goal: Dish, dishes: [Dish], shown: [Skill]) -> List<Stop>? {
+  claim if teaches_every_skill(dishes) { result is not none }
+  claim if result is some(ahead) { ahead.last() is some(last) and last.dish == goal }
+
+  // No stop needs more than one skill beyond those shown or taught before it, and it names that
+  // one.
+  claim if result is some(ahead) {
+    every at in 0..ahead.size {
+      every skill: Skill {
+        is_known = shown.has(skill) or any earlier in 0..at { ahead[earlier].new_skill == skill }
+        (ahead[at].new_skill == skill) == (ahead[at].dish.skills.has(skill) and not is_known)
+      }
+    }
+  }
+
+  // Each stop before the goal is a real dish that teaches something, and is no bigger than the
+  // goal.
+  claim if result is some(ahead) {
+    every at in 0..ahead.size - 1 {
+      dishes.has(ahead[at].dish)
+        and ahead[at].new_skill is not none
+        and ahead[at].dish.skills.size <= goal.skills.size
+    }
+  }
+
+  // He's told that he's ready exactly when he is.
+  claim goal.is_within_reach(shown) == (result is some(ahead) and ahead.size == 1)
+
+  steps = try path_to(goal, dishes, shown)
   known = shown.list() + steps.map(step => step.teaches)
+  prove every skill: Skill {
+    known.has(skill) == is_known_by(skill, shown, steps, steps.size)
+  }
+
   last = Stop { dish: goal, new_skill: goal.new_skills(known).first() }
-  steps.map(step => Stop { dish: step.dish, new_skill: step.teaches }) + [last]
+  laid_out = steps.map(step => Stop { dish: step.dish, new_skill: step.teaches }) + [last]
+  prove every at in 0..steps.size {
+    laid_out[at].new_skill == steps[at].teaches and laid_out[at].dish == steps[at].dish
+  }
+
+  laid_out
+}
+
+// Whatever he misses, whatever he has shown and whatever cards he has, the book has a way there.
+pub proof fn there_is_always_a_path(goal: Dish, dishes: [Dish], shown: [Skill]) {
+  require every dish in book.dishes { dishes.has(dish) }
+  claim if stops(goal, dishes, shown) returns ahead { ahead is not none }
+
+  prove teaches_every_skill(book.dishes)
+  prove every skill: Skill { teaches(dishes, skill) } by {
+    more_dishes_teach_no_less(book.dishes, dishes, skill)
+  }
+}
+
+proof fn more_dishes_teach_no_less(fewer: [Dish], more: [Dish], skill: Skill) {
+  require every dish in fewer { more.has(dish) }
+  claim if teaches(fewer, skill) { teaches(more, skill) }
 }

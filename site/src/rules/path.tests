@@ -58,3 +58,17 @@ test "the book has a path to any card, and it's as short as can be" (
 test "a card that needs every skill is eleven dishes away" {
   expect names(path_to(dish_of("feast", Skill.all.list()), book.dishes, [])).size == 11
 }
+
+test "the stops end with the goal, and name the skill that's left for it, if any" {
+  goal = dish_of("goal", [:browning, :pastry])
+  expect named(stops(goal, book.dishes, []))
+    == ["fried-egg: frying", "sausages: browning", "goal: pastry"]
+  expect named(stops(goal, book.dishes, [:pastry])) == ["goal: browning"]
+  expect named(stops(goal, book.dishes, goal.skills)) == ["goal: nothing"]
+}
+
+fn named(ahead: List<Stop>?) -> List<Text> {
+  (ahead else panic("there's no path")).map(
+    stop => "{stop.dish.id}: {stop.new_skill?.name else "nothing"}"
+  )
+}

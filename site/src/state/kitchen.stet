@@ -41,14 +41,18 @@ pub live arrived_on = if @goal is some(goal) {
 
 // The dishes that lie ahead on the path, ending with the goal.
 pub live stops: List<Stop> = if @goal is some(goal) and @arrived_on is none {
-  steps = path.path_to(goal, @dishes, @shown) else panic("the book teaches every skill")
-  path.stops(steps, goal, @shown)
+  path.stops(goal, @dishes, @shown) else panic("the book teaches every skill")
 } else {
   []
 }
 
-pub live suggestions =
-  suggest.suggest(@dishes, @suppers, calendar.today, heading: heading(), chosen: @current.chosen_id(calendar.today))
+pub live suggestions = suggest.suggest(
+  @dishes,
+  @suppers,
+  calendar.today,
+  heading: heading(),
+  chosen: @current.chosen_id(calendar.today),
+)
 
 fn heading() -> Heading? {
   Heading { goal_id: (try @goal).id, next_id: (try @stops.first()).dish.id }
@@ -59,9 +63,7 @@ pub fn recipe_for(dish_id: Str) -> Recipe? {
 }
 
 // This is none for a dish from the book, which can't be changed.
-pub fn card_for(dish_id: Str) -> Recipe? {
-  @cards.first_where(card => card.dish.id == dish_id)
-}
+pub fn card_for(dish_id: Str) -> Recipe? { @cards.first_where(card => card.dish.id == dish_id) }
 
 // A supper can outlast its recipe card.
 pub fn picture_for(dish_id: Str) -> Picture { recipe_for(dish_id)?.picture else :card }
