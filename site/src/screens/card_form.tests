@@ -54,6 +54,9 @@ test "changing or removing a card leaves what he showed by making it" {
   tab.click("Save the card")
   expect tab.texts(css(".skill-tags li")) == ["Frying (new)"] and saved(tab).cards.size == 1
   tab.click("Remove this card")
+  tab.click("Keep it")
+  expect saved(tab).cards.size == 1
+  tab.click("Remove this card")
   tab.click("Remove it")
   expect tab.address() == "/dishes" and saved(tab).cards.is_empty()
 
