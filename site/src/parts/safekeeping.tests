@@ -93,3 +93,14 @@ test "he's told if the saved diary is damaged" {
   tab.reload()
   expect tab.has_text(css(".alert"), "couldn't be read")
 }
+
+test "a copy that's brought in while another tab has a supper half written loses neither" {
+  writing = open_tab("/supper?made=hash")
+  writing.click("Went well")
+  var other = Diary()
+  omelet = cooked(1, "omelet")
+  other.write(omelet, omelet.day)
+  expect choose_copy(open_tab("/"), json.encode(other)) == "Added 1 supper and 0 cards."
+  writing.click("Save in the diary")
+  expect saved(writing).suppers.map(it => it.dish_id) == ["omelet", "hash"]
+}

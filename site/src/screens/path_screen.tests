@@ -81,3 +81,10 @@ test "once the dish that he misses is within reach, he's told that he's ready" {
     "You're ready to try it.",
   ]
 }
+
+test "a missed dish that went wrong is still ahead, even with nothing new in it" {
+  suppers = [cooked(1, "pancakes"), cooked(2, "omelet", outcome: :badly, note: "It stuck")]
+  tab = open_diary("/path", suppers, missed_id: "omelet")
+  expect tab.texts(css(".how-far, .ahead h2, .ahead p, blockquote"))
+    == ["You're ready to try it.", "Cheese omelet", "Nothing new to learn.", "It stuck"]
+}

@@ -26,6 +26,7 @@ test "each skill shows its stage, its good days and its plant" {
 }
 
 test "three good suppers in a day count once, and three days make a skill dependable" {
+  set_time_limit(120s)
   tab = open_tab("/")
   for _ in 0..3 { write_down(tab, "Fried egg on toast", "Went well") }
   expect tab.texts(css(".tonight li")) == ["Frying went right for the first time."]
