@@ -55,6 +55,7 @@ test "a copy's supper from tomorrow waits for its day, and doesn't hide tonight'
   expect choose_copy(tab, contents)
     == "Added 1 supper and 0 cards. Left out 1 supper dated after today, which is March 1, 2027 by this device's clock."
   write_down(tab, "Cheese omelet", "Went well", note: "Less salt")
+  expect choose_copy(tab, contents).starts_with("Added 0 suppers and 0 cards. Left out 1 supper")
   tab.visit("/dishes/omelet")
   expect tab.texts(css("blockquote")) == ["Less salt"]
 

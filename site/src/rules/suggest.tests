@@ -36,6 +36,12 @@ test "a step that didn't work is offered again after two days' rest" {
   expect suggest(menu, suppers, february(5), heading: heading)[0].dish == mash
 }
 
+test "once tonight's supper is written, a dish's rest is counted up to tomorrow" {
+  heading = Heading { goal_id: "pie", next_id: "mash" }
+  suppers = [made(1, eggs), made(2, mash, outcome: :so_so), made(4, pasta)]
+  expect suggest(menu, suppers, february(4), heading: heading)[0].dish == mash
+}
+
 test "a bad night is followed by something that has gone well" {
   suppers = [made(1, eggs), made(5, mash, outcome: :badly)]
   expect offered(suggest(menu, suppers, february(6)))[0] == ("eggs", :comfort)

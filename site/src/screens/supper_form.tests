@@ -38,6 +38,16 @@ test "a half-filled form says what's missing, and saves nothing" {
   expect saved(tab).suppers.map(it => (it.day.day, it.trouble)) == [(27, some(Skill.browning))]
 }
 
+test "tomorrow's supper can't be written down, even once the page is suggesting it" {
+  tab = open_tab("/")
+  write_down(tab, "Tomato soup", "Went well")
+  tab.visit("/supper?made=omelet")
+  tab.click("Went well")
+  tab.type("Which day was it?", "2027-03-02")
+  tab.click("Save in the diary")
+  expect tab.is_visible("That day hasn't come yet.") and saved(tab).suppers.size == 1
+}
+
 test "the blame is dropped if he changes the dish, or decides that it went well" {
   tab = open_tab("/supper?made=beef-stew")
   tab.click("So-so")
