@@ -178,7 +178,6 @@ pub proof fn there_is_always_a_path(goal: Dish, dishes: [Dish], shown: [Skill]) 
   require every dish in book.dishes { dishes.has(dish) }
   claim if stops(goal, dishes, shown) returns ahead { ahead is not none }
 
-  prove teaches_every_skill(book.dishes)
   prove every skill: Skill { teaches(dishes, skill) } by {
     more_dishes_teach_no_less(book.dishes, dishes, skill)
   }
