@@ -17,6 +17,15 @@ pub fn can_be_card(dish: Dish) -> Bool {
   // Every dish is tagged with skills, and no card can be taken for a dish in the book.
   claim if result { dish.skills.size >= 1 and not is_in_book(dish.id) }
 
+  // No sound card is turned away.
+  spec names_each_skill_once = every later in 0..dish.skills.size {
+    every earlier in 0..later { dish.skills[earlier] != dish.skills[later] }
+  }
+
+  spec is_id_free = dish.id != "" and dish.id != "new" and not is_in_book(dish.id)
+  claim result
+    == (dish.skills.size >= 1 and names_each_skill_once and is_id_free and not dish.name.is_blank())
+
   // A skill that's named twice would make the dish seem bigger than it is.
   is_tagged = not dish.skills.is_empty() and Set.of(dish.skills).size == dish.skills.size
   is_tagged and has_its_own_page(dish) and not dish.name.is_blank()
