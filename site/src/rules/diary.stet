@@ -169,6 +169,10 @@ pub fn Diary.bring_in(edit self, other: Diary, today: Date) {
     }
 
     invariant every seen in other.suppers[..at] { seen.day > today or ids.has(seen.id) }
+    invariant if has_each_supper_once(other.suppers) {
+      @suppers
+        == old @suppers + other.suppers[..at].filter(it => is_wanted(it, old @suppers, today))
+    }
 
     if supper.day <= today and ids.add(supper.id) { @suppers.push(supper) }
   }
