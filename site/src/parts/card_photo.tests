@@ -40,3 +40,46 @@ test "he's told if the browser can't show a photo" {
   tab.fire_event(css(".photo img"), "error")
   expect tab.has_text(css(".alert"), "can't show")
 }
+
+fn choose_photo(tab: BrowserTab, name: Str) {
+  choose_file(tab, name, "image/png", codec.from_base64(tiny_png) else panic("it's base64"))
+}
+
+fn stored_name(tab: BrowserTab) -> Text? {
+  tab.stored_file(key_for(saved(tab).cards[0].dish.id))?.name
+}
+
+test "a photo is replaced only once he's sure, even from a tab that hasn't shown it" {
+  first = open_tab("/")
+  add_card(first, "Scones", "Bake them")
+  tab = if each(true, false) { first } else { open_tab(first.address()) }
+  choose_photo(first, "hers.png")
+  choose_photo(tab, "garden.png")
+  expect stored_name(tab) == "hers.png"
+  expect becomes_true(5s, () => tab.is_visible("Keep it"))
+  tab.click("Keep it")
+  expect stored_name(tab) == "hers.png"
+
+  choose_photo(tab, "sharper.png")
+  expect becomes_true(5s, () => tab.is_visible("Replace it"))
+  tab.click("Replace it")
+  expect stored_name(tab) == "sharper.png"
+}
+
+test "a photo isn't given up for one that the browser can't show" {
+  tab = open_tab("/")
+  add_card(tab, "Scones", "Bake them")
+  choose_photo(tab, "hers.png")
+  choose_file(tab, "card.heic", "image/heic", "not a picture that a browser knows")
+  expect stored_name(tab) == "hers.png"
+  expect becomes_true(5s, () => tab.has_text(css("body"), "can't show"))
+  expect not tab.is_visible("Replace it")
+}
+
+test "he's told that a card's photo goes with it" {
+  tab = open_tab("/")
+  add_card(tab, "Scones", "Bake them")
+  choose_photo(tab, "hers.png")
+  tab.click("Remove this card")
+  expect tab.has_text(css("dialog"), "photo")
+}
