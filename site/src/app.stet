@@ -16,4 +16,9 @@ import ./screens/today
 claim before Diary.remove_supper(_, _) { dialog.confirm returned true }
 claim before Diary.remove_card(_, _) { dialog.confirm returned true }
 
+// A photo is in no copy, so none is replaced or erased without asking him either.
+claim before Storage.set_file(key, _) {
+  dialog.confirm returned true or Storage.get_file(key: key) returned :missing
+}
+
 view UnknownAddress(_: CallError) at else in Frame { <NotFound/> }
