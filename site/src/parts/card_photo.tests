@@ -41,7 +41,9 @@ test "he's told if the browser can't show a photo" {
   expect tab.has_text(css(".alert"), "can't show")
 }
 
+// The button is pressed first, as he would, since a tab that has had no press declines questions.
 fn choose_photo(tab: BrowserTab, name: Str) {
+  tab.click(if tab.is_visible("Add a photo") { "Add a photo" } else { "Use another photo" })
   choose_file(tab, name, "image/png", codec.from_base64(tiny_png) else panic("it's base64"))
 }
 

@@ -115,7 +115,7 @@ action ask_to_remove(card: Dish) {
 
   is_sure = await dialog.confirm(
     "Remove the card for {card.name}?",
-    detail: "Any suppers that you made from it will stay in the diary, and still count.",
+    detail: "Any photo of it will go too. The suppers that you made from it will stay in the diary, and still count.",
     accept: "Remove it",
     decline: "Keep it",
     is_destructive: true,
