@@ -98,3 +98,16 @@ test "a card that was once saved with an id from the book doesn't pass for the b
   write_down(tab, "Boiled eggs and toast", "Went well")
   expect saved(tab).suppers[0].skills == [:boiling] and saved(tab).cards.size == 1
 }
+
+test "a form that was left open doesn't wipe out what he has since copied from her card" {
+  tab = open_tab("/")
+  add_card(tab, "Scones", "Bake them")
+  left_open = open_tab("{tab.address()}/change")
+  tab.click("Change this card")
+  tab.paste("What goes in it?", "Flour\nButter")
+  tab.click("Save the card")
+  left_open.type("How long does it take?", "An hour")
+  left_open.click("Save the card")
+  expect saved(tab).cards.map(it => "{it.takes}: {it.ingredients.join(", ")}")
+    == ["An hour: Flour, Butter"]
+}

@@ -55,3 +55,13 @@ test "a supper is removed only once he's sure" {
   tab.visit("/diary/omelet-1")
   expect tab.is_visible("That page isn't in the diary")
 }
+
+test "a form that was left open doesn't put back the note that he has since replaced" {
+  left_open = open_diary("/diary/omelet-1", [cooked(1, "omelet", note: "More salt")])
+  tab = open_tab("/diary/omelet-1")
+  tab.type("A note for next time", "Less salt")
+  tab.click("Save in the diary")
+  left_open.click("So-so")
+  left_open.click("Save in the diary")
+  expect saved(tab).suppers == [cooked(1, "omelet", outcome: :so_so, note: "Less salt")]
+}
