@@ -1,0 +1,75 @@
+// Two corrections to different parts of a supper or a card must come out the same whether the
+// second form was opened before the first was saved, or after.
+import json
+import test_tabs { BrowserTab, open_tab, role }
+import ../rules/diary { Diary }
+import ../rules/examples { dish_of }
+import ../rules/recipe { Recipe }
+import ../rules/supper { Supper }
+import ./visits { cooked, saved }
+
+with test_tabs
+
+type Change = fill(label: Text, text: Text) | pick(target: Text)
+
+// Gives the diary once both changes have been saved, each in a tab of its own.
+fn after_both(address: Str, first: Change, second: Change, is_left_open: Bool) -> Diary {
+  var start = Diary()
+  lumpy = Supper { ..cooked(2, "macaroni", outcome: :so_so, note: "Lumpy"), trouble: :sauce }
+  start.write(lumpy, lumpy.day)
+  start.save_card(Recipe { dish: dish_of("scones", [:oven]), method: ["Bake them"] })
+
+  (one, other) = (open_tab("/"), open_tab("/"))
+  one.store(:unsent, "diary", json.encode(start))
+  one.visit(address)
+  if is_left_open { other.visit(address) }
+  make(one, first)
+  if not is_left_open { other.visit(address) }
+  make(other, second)
+
+  diary = saved(other)
+  one.close()
+  other.close()
+  diary
+}
+
+fn make(tab: BrowserTab, change: Change) {
+  match change {
+    :fill(label, text) => tab.type(label, text)
+    :pick(target) => tab.click(target)
+  }
+
+  tab.click(if tab.is_visible("Save the card") { "Save the card" } else { "Save in the diary" })
+}
+
+fn expect_neither_is_lost(address: Str, changes: [Change], first: Int) {
+  second = changes[(first + 1) % changes.size]
+  expect after_both(address, changes[first], second, true)
+    == after_both(address, changes[first], second, false)
+}
+
+test "a correction to any part of a supper outlasts one from a form that was already open" {
+  set_time_limit(120s)
+  changes: List<Change> = [
+    :fill("A note for next time", "Stir"),
+    :pick("Boiling"),
+    :fill("Which day was it?", "2027-02-03"),
+    :fill("Or pick from all the dishes", "Sausages, mash and gravy"),
+    :pick("Went wrong"),
+  ]
+  expect_neither_is_lost("/diary/macaroni-2", changes, each(0..changes.size))
+}
+
+test "a correction to any part of a card outlasts one from a form that was already open" {
+  set_time_limit(120s)
+  changes: List<Change> = [
+    :fill("What's the dish called?", "Buns"),
+    :fill("Whose recipe is it?", "Ruth"),
+    :fill("How long does it take?", "Ages"),
+    :fill("What goes in it?", "Flour"),
+    :fill("What does the card say to do?", "Knead"),
+    :pick(role(:checkbox, "Making pastry")),
+    :pick(role(:radio, "Beef stew")),
+  ]
+  expect_neither_is_lost("/dishes/scones/change", changes, each(0..changes.size))
+}
