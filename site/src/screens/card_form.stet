@@ -35,6 +35,8 @@ view ChangeCard(id: Text) at "/dishes/{id}/change" in Frame {
 }
 
 view CardForm(original: Recipe, back: Href) {
+  // `original` follows what's saved, which another tab may change.
+  var opened = original
   var name = original.dish.name
   var author = original.author
   var takes = original.takes
@@ -71,7 +73,7 @@ view CardForm(original: Recipe, back: Href) {
   fn save() {
     @has_tried_saving = true
     if problem_with(@card.dish) is not none { return }
-    kitchen.save_card(@card) catch _ { panic("the form has checked the card") }
+    kitchen.save_card(@opened, @card) catch _ { panic("the form has checked the card") }
     router.replace("/dishes/{original.dish.id}")
   }
 

@@ -51,6 +51,9 @@ view SupperForm(
   dishes: List<Dish>,
   back: Href,
 ) {
+  // `original` follows what's saved, which another tab may change.
+  var opened = original
+
   // The id is fixed when the form opens, so that saving twice can't make two suppers.
   var id = original?.id else page.uuid()
   var dish_id = first_pick
@@ -99,7 +102,7 @@ view SupperForm(
   fn save() {
     // If it can't be saved, `problem` says why.
     @has_tried_saving = true
-    kitchen.write(entry() else return) catch _ { return }
+    kitchen.write(@opened, entry() else return) catch _ { return }
     if not kitchen.has_save_failed { toasts.show("It's in the diary.", kind: :success) }
     router.replace(back)
   }

@@ -3,6 +3,7 @@
 import storage
 import ../book/book
 import ../book/sample
+import ../rules/correction
 import ../rules/diary { Choice, Diary }
 import ../rules/history
 import ../rules/path { Stop }
@@ -85,10 +86,10 @@ pub fn choose(dish_id: Str) {
   change(it => it.choice = choice)
 }
 
-// Fails if the supper's day hasn't come.
-pub fn write(entry: Supper) {
+// `opened` is what the form began with, if this is a correction. Fails if the day hasn't come.
+pub fn write(opened: Supper?, edited: Supper) {
   today = calendar.today
-  change(it => it.write(entry, today))
+  change(it => it.write(correction.supper_for(it, opened, edited), today))
 }
 
 pub fn miss(dish_id: Text?) { change(it => it.missed_id = dish_id) }
@@ -96,7 +97,9 @@ pub fn miss(dish_id: Text?) { change(it => it.missed_id = dish_id) }
 pub fn remove_supper(id: Str) { change(it => it.remove_supper(id)) }
 
 // Fails if the card is unfit, as one with no skills is.
-pub fn save_card(card: Recipe) { change(it => it.save_card(card)) }
+pub fn save_card(opened: Recipe, edited: Recipe) {
+  change(it => it.save_card(correction.card_for(it, opened, edited)))
+}
 
 pub fn remove_card(id: Str) { change(it => it.remove_card(id)) }
 
