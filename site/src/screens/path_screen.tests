@@ -88,3 +88,13 @@ test "a missed dish that went wrong is still ahead, even with nothing new in it"
   expect tab.texts(css(".how-far, .ahead h2, .ahead p, blockquote"))
     == ["You're ready to try it.", "Cheese omelet", "Nothing new to learn.", "It stuck"]
 }
+
+test "one big Sunday dish isn't offered as the easier way to another" {
+  suppers = [cooked(1, "cheese-pie"), cooked(2, "pork-chop")]
+  tab = open_diary("/path", suppers, missed_id: "pot-roast")
+  expect tab.texts(css(".how-far, .ahead h2")) == [
+    "1 easier dish to go, and then you'll be ready to try it.",
+    "Chicken cooked in cider",
+    "Pot roast with gravy",
+  ]
+}
