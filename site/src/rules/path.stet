@@ -21,6 +21,11 @@ spec fn adds_one_skill_each(steps: [Step], shown: [Skill]) -> Bool {
   }
 }
 
+// Some skills are in no dish by themselves, so the way to a two-skill goal may need another such.
+spec fn is_easier(step: Dish, goal: Dish) -> Bool {
+  step.skills.size < goal.skills.size or (step.skills.size == 2 and goal.skills.size == 2)
+}
+
 // The skill is in a dish by itself, or with one other that is.
 spec fn teaches(dishes: [Dish], skill: Skill) -> Bool {
   any dish in dishes {
@@ -53,11 +58,9 @@ fn path_to(goal: Dish, dishes: [Dish], shown: [Skill]) -> List<Step>? {
   claim if teaches_every_skill(dishes) { result is not none }
   claim if result is some(steps) { adds_one_skill_each(steps, shown) }
 
-  // No step takes more skills than the goal does.
+  // Every step is easier than the goal.
   claim if result is some(steps) {
-    every step in steps {
-      dishes.has(step.dish) and step.dish.skills.size <= goal.skills.size
-    }
+    every step in steps { dishes.has(step.dish) and is_easier(step.dish, goal) }
   }
 
   // At the end, the goal needs at most one more skill.
@@ -145,13 +148,12 @@ pub fn stops(goal: Dish, dishes: [Dish], shown: [Skill]) -> List<Stop>? {
     }
   }
 
-  // Each stop before the goal is a real dish that teaches something, and is no bigger than the
-  // goal.
+  // Each stop before the goal is a real dish that teaches something, and is easier than the goal.
   claim if result is some(ahead) {
     every at in 0..ahead.size - 1 {
       dishes.has(ahead[at].dish)
         and ahead[at].new_skill is not none
-        and ahead[at].dish.skills.size <= goal.skills.size
+        and is_easier(ahead[at].dish, goal)
     }
   }
 

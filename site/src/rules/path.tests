@@ -55,6 +55,15 @@ test "the book has a path to any card, and it's as short as can be" (
   expect path_to(goal, book.dishes, shown.keys())?.size == fewest_steps(goal, shown.keys())
 }
 
+test "every step toward a dish in the book takes fewer skills than it does" (
+  at: u8,
+  shown: Set<Skill>,
+) {
+  goal = book.dishes[at % book.dishes.size]
+  steps = path_to(goal, book.dishes, shown.keys()) else panic("there's no path")
+  expect steps.all(step => step.dish.skills.size < goal.skills.size)
+}
+
 test "a card that needs every skill is eleven dishes away" {
   expect names(path_to(dish_of("feast", Skill.all.list()), book.dishes, [])).size == 11
 }
