@@ -77,7 +77,8 @@ fn path_to(goal: Dish, dishes: [Dish], shown: [Skill]) -> List<Step>? {
   // He's never kept waiting for a dish that he's ready for.
   claim if goal.is_within_reach(shown) { result is some(steps) and steps.is_empty() }
 
-  easier = dishes.filter(dish => dish.skills.size <= goal.skills.size)
+  most_skills = max(goal.skills.size - 1, 2)
+  easier = dishes.filter(dish => dish.skills.size <= most_skills)
   distances = Distances(goal, easier)
   var known = shown.list()
   var path = List<Step>()

@@ -13,7 +13,7 @@ fn fewest_steps(goal: Dish, shown: [Skill]) -> Int {
     for known in reached {
       if goal.skills.count(skill => not known.has(skill)) <= 1 { return count }
       for dish in book.dishes {
-        if dish.skills.size <= goal.skills.size
+        if (dish.skills.size < goal.skills.size or dish.skills.size <= 2)
             and dish.skills.count(skill => not known.has(skill)) == 1 {
           next.add(Skill.all.filter(skill => known.has(skill) or dish.skills.has(skill)))
         }

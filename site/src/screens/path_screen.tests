@@ -53,13 +53,13 @@ test "cooking what's suggested each day gets him from nothing to the dish that h
     eaten.push(name)
   }
 
-  // The eggs are a breather. The meat sauce makes three skills dependable, so none follows that.
+  // The egg is a breather, since the pork chop leaves three skills shown but not dependable.
   expect eaten == [
     "Ham and cheese salad",
     "Tomato soup",
-    "Buttery rice with peas",
-    "Boiled eggs and toast",
-    "Spaghetti with meat sauce",
+    "Corned beef hash",
+    "Pork chop with apples",
+    "Fried egg on toast",
     "Beef stew",
   ]
   expect tab.has_text(css(".how-far"), "You made it yourself on March 6, 2027")
