@@ -58,3 +58,18 @@ test "a double click doesn't swap the dishes back" {
   tab.double_click("Make this instead: Buttered spaghetti")
   expect tab.texts(css(".best h2")) == ["Buttered spaghetti"]
 }
+
+test "a supper that's dated next year doesn't pass for last night's" {
+  failed = cooked(1, "fried-egg", outcome: :badly)
+  misdated = Supper { ..failed, day: failed.day.plus_days(365) else panic("there's a next year") }
+  tab = open_diary("/", [misdated], missed_id: "omelet")
+  expect tab.texts(css(".best h2, .reason"))
+    == ["Fried egg on toast", "This is your next step toward the dish you miss."]
+
+  later = open_diary("/", [
+    cooked(1, "boiled-eggs"),
+    Supper { ..misdated, outcome: :so_so },
+    cooked(28, "macaroni", outcome: :badly),
+  ])
+  expect later.has_text(css(".reason"), "off night")
+}
