@@ -1,4 +1,5 @@
 import ./examples { dish_of, february, made }
+import ./supper { Outcome }
 
 const eggs = dish_of("eggs", [:boiling])
 const pasta = dish_of("pasta", [:boiling])
@@ -73,4 +74,19 @@ test "his own choice leads, unless it's out of reach" {
 test "his choice leads even if he has just made it, and the rest keep their order" {
   expect suggest(menu, [made(1, eggs)], february(2), chosen: "eggs").map(it => it.dish)
     == [eggs, salad, pasta, toast, mash]
+}
+
+test "a supper from after today that shows nothing new leaves the suggestions as they were" (
+  past: List<(u8, Outcome, u8)>,
+  at: u8,
+  outcome: Outcome,
+) {
+  // Boiling is dependable, so that one more good day can't change its stage.
+  suppers = [made(1, eggs), made(2, eggs), made(3, eggs)].list()
+    + past.map(((which, how, day)) => made(4 + day % 6, menu[which % menu.size], outcome: how))
+  what = if outcome == :well { pasta } else { menu[at % menu.size] }
+  misdated = made(20, what, outcome: outcome)
+  heading = Heading { goal_id: "pie", next_id: "mash" }
+  expect offered(suggest(menu, suppers + [misdated], february(10), heading: heading))
+    == offered(suggest(menu, suppers, february(10), heading: heading))
 }
