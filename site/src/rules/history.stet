@@ -75,14 +75,15 @@ pub fn next_supper_day(suppers: [Supper], today: Date) -> Date {
   if suppers.any(supper => supper.day == today) { today.plus_days(1) else today } else { today }
 }
 
-// Of two suppers on one day, the later is the one that was written later.
-pub fn latest(suppers: [Supper]) -> Supper? {
-  day = try suppers.map(supper => supper.day).max()
+// Of two suppers on one day, the later is the one that was written later. One that's dated after
+// today is passed over, or it would be the latest until its day came.
+pub fn latest(suppers: [Supper], today: Date) -> Supper? {
+  day = try suppers.map(supper => supper.day).filter(it => it <= today).max()
   suppers.last_where(supper => supper.day == day)
 }
 
-pub fn last_time(suppers: [Supper], dish_id: Str) -> Supper? {
-  latest(suppers.filter(supper => supper.dish_id == dish_id))
+pub fn last_time(suppers: [Supper], dish_id: Str, today: Date) -> Supper? {
+  latest(suppers.filter(supper => supper.dish_id == dish_id), today)
 }
 
 pub fn first_went_well(suppers: [Supper], dish_id: Str) -> Date? {

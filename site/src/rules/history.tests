@@ -11,7 +11,7 @@ test "the last note is from the latest day, whenever it was written" {
   ]
   expect last_noted(suppers, "soup", february(9))?.note == "Much less salt"
   expect last_noted(suppers, "stew", february(9)) is none
-  expect last_time(suppers, "soup")?.day == february(8)
+  expect last_time(suppers, "soup", february(9))?.day == february(8)
   expect newest_first(suppers).map(supper => supper.note)
     == ["Watch it", "", "Much less salt", "Less salt", "More salt"]
 }

@@ -87,8 +87,9 @@ pub proof fn one_day_is_never_enough(suppers: [Supper], skill: Skill, day: Date)
 
 // A skill that he has shown wants practice once its last two tries have both been setbacks. That
 // steers the suggestions, and leaves its stage alone.
-pub fn wants_practice(suppers: [Supper], skill: Skill) -> Bool {
+pub fn wants_practice(suppers: [Supper], skill: Skill, today: Date) -> Bool {
   tries = suppers
+    .filter(supper => supper.day <= today)
     .filter(supper => supper.is_success_at(skill) or supper.is_setback_at(skill))
     .sorted_by(supper => supper.day)
 

@@ -1,4 +1,6 @@
-import ./examples { tried }
+import ./examples { february, tried }
+
+const today = february(9)
 
 test "a skill climbs a stage with each day that it goes well" {
   suppers = [
@@ -26,15 +28,15 @@ test "a so-so supper shows the other skills only if he names the trouble" {
 test "two setbacks in a row ask for practice, and the skill stays dependable" {
   var suppers = List.filled_by(3, i => tried(i + 1, [:sauce], :well))
   suppers.push(tried(5, [:sauce], :badly))
-  expect stage(suppers, :sauce) == :dependable and not wants_practice(suppers, :sauce)
+  expect stage(suppers, :sauce) == :dependable and not wants_practice(suppers, :sauce, today)
   suppers.push(tried(6, [:sauce], :so_so, trouble: :sauce))
-  expect stage(suppers, :sauce) == :dependable and wants_practice(suppers, :sauce)
+  expect stage(suppers, :sauce) == :dependable and wants_practice(suppers, :sauce, today)
 
   // A success that's written late doesn't count as the latest try.
   suppers.push(tried(4, [:sauce], :well))
-  expect wants_practice(suppers, :sauce)
+  expect wants_practice(suppers, :sauce, today)
   suppers.push(tried(7, [:sauce], :well))
-  expect not wants_practice(suppers, :sauce)
+  expect not wants_practice(suppers, :sauce, today)
 }
 
 test "a skill isn't blamed for another's trouble, and one that's never been shown isn't practiced" {
@@ -43,5 +45,5 @@ test "a skill isn't blamed for another's trouble, and one that's never been show
     tried(2, [:boiling, :sauce], :badly, trouble: :sauce),
     tried(3, [:boiling, :sauce], :badly, trouble: :sauce),
   ]
-  expect not wants_practice(suppers, :boiling) and not wants_practice(suppers, :sauce)
+  expect not wants_practice(suppers, :boiling, today) and not wants_practice(suppers, :sauce, today)
 }

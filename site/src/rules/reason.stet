@@ -1,4 +1,5 @@
 // Why each dish might be worth making next, and which reasons come first.
+import time { Date }
 import ./dish { Dish }
 import ./history
 import ./progress
@@ -31,16 +32,16 @@ pub type Outlook {
   heading: Heading?,
 }
 
-pub fn Outlook.new(suppers: [Supper], heading: Heading?) -> Outlook {
+pub fn Outlook.new(suppers: [Supper], today: Date, heading: Heading?) -> Outlook {
   shown = progress.shown_skills(suppers)
   unsettled = shown.filter(skill => progress.stage(suppers, skill) != :dependable)
-  latest = history.latest(suppers)
+  latest = history.latest(suppers, today)
   shown_earlier = progress.shown_skills(suppers.filter(supper => supper.day != latest?.day))
 
   Outlook {
     shown,
     unsettled,
-    shaky: shown.filter(skill => progress.wants_practice(suppers, skill)),
+    shaky: shown.filter(skill => progress.wants_practice(suppers, skill, today)),
     had_a_bad_night: latest?.outcome == :badly,
     needs_a_breather: shown.size > shown_earlier.size and unsettled.size >= skills_in_the_air,
     heading,

@@ -66,11 +66,11 @@ pub fn suggest(
   claim if any dish in dishes { dish.skills.size == 1 } { not result.is_empty() }
 
   shown = progress.shown_skills(suppers)
-  outlook = Outlook(suppers, heading)
+  outlook = Outlook(suppers, today, heading)
   var found = List<Suggestion>()
   for dish in dishes {
     if dish.skills.is_empty() or not dish.is_within_reach(shown) { continue }
-    last_time = history.last_time(suppers, dish.id)
+    last_time = history.last_time(suppers, dish.id, today)
     found.push(Suggestion {
       dish,
       reason: outlook.reason_for(dish, last_time),

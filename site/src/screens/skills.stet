@@ -4,6 +4,7 @@ import ../book/advice
 import ../pictures/herb_pot { HerbPot }
 import ../rules/progress { days_to_depend_on }
 import ../rules/skill { Skill }
+import ../state/calendar
 import ../state/kitchen
 import ./frame { Frame }
 
@@ -45,7 +46,7 @@ view SkillPot(skill: Skill) {
         ", last on {locale.date(latest)}"
       </p>
     }
-    if progress.wants_practice(kitchen.suppers, skill) {
+    if progress.wants_practice(kitchen.suppers, skill, calendar.today) {
       <p><span class="badge warning">"Tricky lately"</span></p>
     }
     <details>
