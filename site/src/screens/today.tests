@@ -73,3 +73,11 @@ test "a supper that's dated next year doesn't pass for last night's" {
   ])
   expect later.has_text(css(".reason"), "off night")
 }
+
+test "a dish that he chose for tomorrow, and then made tonight, isn't suggested for tomorrow" {
+  tab = open_tab("/")
+  write_down(tab, "Boiled eggs and toast", "Went well")
+  tab.click("Make this instead: Buttered spaghetti")
+  write_down(tab, "Buttered spaghetti", "Went well")
+  expect tab.texts(css(".best .eyebrow, .best h2")) == ["For tomorrow", "Ham and cheese salad"]
+}
