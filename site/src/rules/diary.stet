@@ -77,6 +77,9 @@ pub fn Diary.write(edit self, supper: Supper, today: Date) {
 
   claim identical(self, Diary { ..old self, suppers: @suppers })
 
+  // The dish that he has just made is no longer waiting for him to make it.
+  claim if is_new and supper.day == today { @chosen_id(today) != supper.dish_id }
+
   // However a new supper went, it takes no skill away.
   claim every skill: Skill {
     if is_new and progress.has_three_good_days(old @suppers, skill) {
