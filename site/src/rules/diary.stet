@@ -75,10 +75,13 @@ pub fn Diary.write(edit self, supper: Supper, today: Date) {
     }
   }
 
-  claim identical(self, Diary { ..old self, suppers: @suppers })
+  claim identical(self, Diary { ..old self, suppers: @suppers, choice: @choice })
 
-  // The dish that he has just made is no longer waiting for him to make it.
-  claim if is_new and supper.day == today { @chosen_id(today) != supper.dish_id }
+  // The dish that he has just made is no longer waiting for him to make it. Any other choice is kept.
+  spec is_just_made = is_new and supper.day == today
+  claim if is_just_made { @chosen_id(today) != supper.dish_id }
+  claim @choice == old @choice
+    or (is_just_made and (old @choice)?.dish_id == supper.dish_id and @choice is none)
 
   // However a new supper went, it takes no skill away.
   claim every skill: Skill {
@@ -90,7 +93,10 @@ pub fn Diary.write(edit self, supper: Supper, today: Date) {
   if supper.day > today { fail DayHasNotCome {} }
   match @suppers.find_where(other => other.id == supper.id) {
     some(at) => @suppers[at] = supper
-    none => @suppers.push(supper)
+    none => {
+      @suppers.push(supper)
+      if supper.day == today and @choice?.dish_id == supper.dish_id { @choice = none }
+    }
   }
 }
 
@@ -198,7 +204,8 @@ pub fn Diary.listed_cards(self) -> List<Recipe> {
   @cards.filter(card => has_its_own_page(card.dish))
 }
 
-// A choice stands until he next cooks, since he may have shopped for it.
+// A choice stands until he cooks on its day or later, since he may have shopped for it. If he makes
+// that dish sooner, `write` clears it.
 pub fn Diary.chosen_id(self, today: Date) -> Text? {
   claim if @choice is some(made) and every it in @suppers { it.day < made.day or it.day > today } {
     result == made.dish_id
