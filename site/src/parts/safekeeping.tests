@@ -105,3 +105,12 @@ test "a copy that's brought in while another tab has a supper half written loses
   writing.click("Save in the diary")
   expect saved(writing).suppers.map(it => it.dish_id) == ["omelet", "hash"]
 }
+
+test "a copy's card or supper that no link could lead to is left out, and he's told" {
+  tab = open_tab("/")
+  contents = `{"cards": [{"dish": {"id": "..", "name": "Scones", "skills": ["oven"]}}],`
+    + `"suppers": [{"id": "", "day": "2027-02-01", "dish_id": "omelet", "dish_name": "Omelet",`
+    + `"skills": ["frying"], "outcome": "well"}]}`
+  expect choose_copy(tab, contents)
+    == "Added 0 suppers and 0 cards. Left out 1 damaged card. Left out 1 damaged supper."
+}
