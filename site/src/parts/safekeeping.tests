@@ -1,6 +1,8 @@
 import json
 import test_tabs { BrowserTab, css, open_tab, wait }
 import time { Date }
+import ../rules/dish { Dish }
+import ../rules/recipe { Recipe }
 import ../rules/supper { Supper }
 import ../screens/visits { add_card, cooked, open_diary, saved, write_down }
 
@@ -113,4 +115,34 @@ test "a copy's card or supper that no link could lead to is left out, and he's t
     + `"skills": ["frying"], "outcome": "well"}]}`
   expect choose_copy(tab, contents)
     == "Added 0 suppers and 0 cards. Left out 1 damaged card. Left out 1 damaged supper."
+}
+
+test "whatever ids a copy has, all that comes in can be opened" {
+  set_time_limit(120s)
+  separator = each("", "/", "\\")
+  parts: List<Text> = ["", ".", "..", "a"]
+  ids = Set.of(parts.flat_map(head => parts.map(tail => "{head}{separator}{tail}"))).keys()
+  suppers = ids.map(id => Supper { ..cooked(1, "omelet"), id, dish_name: "Supper [{id}]" })
+  cards = ids.map(id => Recipe { dish: Dish { id, name: "Card [{id}]", skills: [:oven] } })
+
+  tab = open_tab("/")
+  _ = choose_copy(
+    tab,
+    `{"suppers":` + json.encode(suppers) + `,"cards":` + json.encode(cards) + "}",
+  )
+  kept = saved(tab)
+  plain = "a{separator}a"
+  expect kept.suppers.any(it => it.id == plain) and kept.cards.any(it => it.dish.id == plain)
+  for supper in kept.suppers {
+    tab.click("Change {supper.dish_name} on Feb 1, 2027")
+    expect tab.value("Or pick from all the dishes") == "omelet"
+    tab.back()
+  }
+
+  tab.click("Dishes")
+  for it in kept.cards {
+    tab.click(css(".tile", showing: it.dish.name))
+    expect tab.texts(css("h1")) == [it.dish.name]
+    tab.back()
+  }
 }
