@@ -3,6 +3,7 @@ import browser
 import json
 import locale
 import uploads
+import ../rules/address { fits_in_address }
 import ../rules/card { can_be_card }
 import ../rules/diary { Diary }
 import ../state/calendar
@@ -58,7 +59,12 @@ fn left_out_of(other: Diary) -> Text {
     words.add(" Left out {unfit.with_noun("damaged card", "damaged cards")}.")
   }
 
-  early = other.suppers.count(it => it.day > calendar.today)
+  damaged = other.suppers.count(it => not fits_in_address(it.id))
+  if damaged > 0 {
+    words.add(" Left out {damaged.with_noun("damaged supper", "damaged suppers")}.")
+  }
+
+  early = other.suppers.count(it => fits_in_address(it.id) and it.day > calendar.today)
   if early > 0 {
     words.add(" Left out {early.with_noun("supper", "suppers")} dated after today,")
     words.add(" which is {locale.date(calendar.today, :long)} by this device's clock.")

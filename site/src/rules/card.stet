@@ -1,5 +1,6 @@
 // What a recipe card needs to go in the diary, whether it comes from the form or from a copy.
 import ../book/book
+import ./address { fits_in_address }
 import ./dish { Dish }
 
 pub fn is_in_book(dish_id: Str) -> Bool {
@@ -10,7 +11,7 @@ pub fn is_in_book(dish_id: Str) -> Bool {
 
 // A card's page is at /dishes/ID, which for some ids is another dish's page or another screen.
 pub fn has_its_own_page(dish: Dish) -> Bool {
-  dish.id != "" and dish.id != "new" and not is_in_book(dish.id)
+  fits_in_address(dish.id) and dish.id != "new" and not is_in_book(dish.id)
 }
 
 pub fn can_be_card(dish: Dish) -> Bool {
@@ -22,7 +23,7 @@ pub fn can_be_card(dish: Dish) -> Bool {
     every earlier in 0..later { dish.skills[earlier] != dish.skills[later] }
   }
 
-  spec is_id_free = dish.id != "" and dish.id != "new" and not is_in_book(dish.id)
+  spec is_id_free = fits_in_address(dish.id) and dish.id != "new" and not is_in_book(dish.id)
   claim result
     == (dish.skills.size >= 1 and names_each_skill_once and is_id_free and not dish.name.is_blank())
 

@@ -1,6 +1,7 @@
 // Everything that's saved, and the ways in which it can change.
 import json { Json }
 import time { Date }
+import ./address { fits_in_address }
 import ./card { can_be_card, has_its_own_page, is_in_book }
 import ./progress
 import ./recipe { Recipe }
@@ -138,18 +139,22 @@ pub fn Diary.remove_card(edit self, id: Str) {
   if @missed_id == id { @missed_id = none }
 }
 
+spec fn is_sound(supper: Supper, today: Date) -> Bool {
+  supper.day <= today and fits_in_address(supper.id)
+}
+
 spec fn is_wanted(supper: Supper, written: [Supper], today: Date) -> Bool {
-  supper.day <= today and every it in written { it.id != supper.id }
+  is_sound(supper, today) and every it in written { it.id != supper.id }
 }
 
 // Adds the suppers and cards that only `other` has. Where both have one, this diary's is kept.
-// It leaves out what he couldn't have written down himself.
+// It leaves out unfit cards, and suppers that are dated after today or couldn't be opened.
 pub fn Diary.bring_in(edit self, other: Diary, today: Date) {
   claim @suppers.starts_with(old @suppers) and @cards.starts_with(old @cards)
 
   // Nothing that's sound is missing afterward.
   claim every supper in other.suppers {
-    supper.day > today or any kept in @suppers { kept.id == supper.id }
+    not is_sound(supper, today) or any kept in @suppers { kept.id == supper.id }
   }
 
   claim every card in other.cards {
@@ -158,7 +163,7 @@ pub fn Diary.bring_in(edit self, other: Diary, today: Date) {
 
   // Nothing is made up, and no supper comes in from a day that hasn't come.
   claim every supper in @suppers {
-    (old @suppers).has(supper) or (other.suppers.has(supper) and supper.day <= today)
+    (old @suppers).has(supper) or (other.suppers.has(supper) and is_sound(supper, today))
   }
 
   claim every card in @cards { (old @cards).has(card) or other.cards.has(card) }
@@ -177,13 +182,14 @@ pub fn Diary.bring_in(edit self, other: Diary, today: Date) {
       ids.has(id) == any kept in @suppers { kept.id == id }
     }
 
-    invariant every seen in other.suppers[..at] { seen.day > today or ids.has(seen.id) }
+    invariant every seen in other.suppers[..at] { not is_sound(seen, today) or ids.has(seen.id) }
     invariant if has_each_supper_once(other.suppers) {
       @suppers
         == old @suppers + other.suppers[..at].filter(it => is_wanted(it, old @suppers, today))
     }
 
-    if supper.day <= today and ids.add(supper.id) { @suppers.push(supper) }
+    if supper.day > today or not fits_in_address(supper.id) { continue }
+    if ids.add(supper.id) { @suppers.push(supper) }
   }
 
   for card in other.cards {
