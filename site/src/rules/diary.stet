@@ -78,7 +78,7 @@ pub fn Diary.write(edit self, supper: Supper, today: Date) {
 
   claim identical(self, Diary { ..old self, suppers: @suppers, choice: @choice })
 
-  // The dish that he has just made is no longer waiting for him to make it. Any other choice is kept.
+  // The dish that he has just made is no longer his waiting choice. Any other choice is kept.
   spec is_just_made = is_new and supper.day == today
   claim if is_just_made { @chosen_id(today) != supper.dish_id }
   claim @choice == old @choice
