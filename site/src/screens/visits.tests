@@ -30,6 +30,11 @@ pub fn saved(tab: BrowserTab) -> Diary {
 
 pub fn write_down(tab: BrowserTab, dish_name: Str, outcome: Str, note: Str = "") {
   tab.visit("/supper")
+  fill_in_supper(tab, dish_name, outcome, note: note)
+}
+
+// This begins at the form, so a test can get there without loading the page again.
+pub fn fill_in_supper(tab: BrowserTab, dish_name: Str, outcome: Str, note: Str = "") {
   tab.type("Or pick from all the dishes", dish_name)
   tab.click(outcome)
   tab.type("A note for next time", note)
