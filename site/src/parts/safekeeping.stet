@@ -11,6 +11,7 @@ import ../state/kitchen
 
 pub view Safekeeping() {
   var report = ""
+  live is_empty = kitchen.suppers.is_empty() and kitchen.current.cards.is_empty()
 
   fn save_copy() {
     Files.download(File([json.encode(kitchen.current)], "dish-diary-{calendar.today}.json"))
@@ -39,7 +40,10 @@ pub view Safekeeping() {
       "and cards, but not their photos. Bringing one in adds whatever is missing here."
     </p>
     <div class="row">
-      <button on.click={save_copy()}>"Save a copy"</button>
+      // He would take an empty copy for a copy of the damaged diary.
+      if kitchen.damaged.is_empty() or not @is_empty {
+        <button on.click={save_copy()}>"Save a copy"</button>
+      }
       <uploads.FileButton
         accept=".json"
         multiple={false}

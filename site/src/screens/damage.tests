@@ -1,8 +1,8 @@
 import json
 import random
-import test_tabs { BrowserTab, css, open_tab }
+import test_tabs { BrowserTab, css, open_tab, wait }
 import ../rules/diary { Diary }
-import ./visits { write_down }
+import ./visits { add_card, fill_in_supper, saved, write_down }
 
 with test_tabs
 
@@ -18,6 +18,8 @@ fn open_with(key: Str, text: Str) -> BrowserTab {
 fn is_warned(tab: BrowserTab) -> Bool { tab.count(css(".alert"), showing: "couldn't be read") == 1 }
 
 fn download(tab: BrowserTab, button: Str) -> Text {
+  // Chromium drops the eleventh download in one second.
+  wait(1s)
   before = tab.downloads().size
   tab.click(button)
   file = tab.downloads()[before]
@@ -45,6 +47,70 @@ test "a damaged diary is his to save until he says to forget it" {
   expect not is_warned(tab) and tab.texts(css(".entry h3")) == ["Tomato soup"]
 }
 
+test "a card alone is enough for a copy to be offered beside the warning" {
+  tab = open_with("diary.unread", cut_short)
+  expect not tab.is_visible("Save a copy")
+  add_card(tab, "Scones", "Bake them")
+  tab.click("Diary")
+  expect is_warned(tab) and download(tab, "Save a copy").contains("Scones")
+}
+
+test "forgetting a damaged diary keeps a supper that there was no room for" {
+  tab = open_with("diary", cut_short)
+  tab.set_storage_full(true)
+  tab.click("Write down a supper")
+  fill_in_supper(tab, "Tomato soup", "Went well")
+  tab.set_storage_full(each(true, false))
+  tab.click("Forget it")
+  tab.click("Yes, forget it")
+  tab.set_storage_full(false)
+  tab.click("Write down a supper")
+  fill_in_supper(tab, "Beef stew", "Went well")
+  expect saved(tab).suppers.map(it => it.dish_name) == ["Tomato soup", "Beef stew"]
+  expect tab.count(css(".alert")) == 0
+}
+
+test "his yes doesn't take a supper that another tab saved while he was being asked" {
+  tab = open_with("diary", cut_short)
+  tab.click("Forget it")
+  other = open_tab("/")
+  write_down(other, "Tomato soup", "Went well")
+  tab.click("Yes, forget it")
+  expect not is_warned(tab) and not is_warned(other) and saved(tab).suppers.size == 1
+}
+
+test "his yes doesn't take a diary that was damaged while he was being asked" {
+  tab = open_with("diary.unread", "The first")
+  tab.click("Forget it")
+  tab.store(:unsent, "diary", cut_short, is_heard: each(true, false))
+  tab.click("Yes, forget it")
+  expect download(tab, "Save the damaged diary") == cut_short
+}
+
+test "damage that a sleeping tab missed is found at its next change" {
+  tab = open_tab("/")
+  tab.store(:unsent, "diary", cut_short, is_heard: false)
+  choose_another_dish(tab)
+  expect download(tab, "Save the damaged diary") == cut_short
+}
+
+test "several damaged diaries are offered one at a time, from the latest" {
+  tab = open_tab("/")
+  for number in 1..=11 {
+    tab.store(:unsent, "diary", "Number {number}")
+    choose_another_dish(tab)
+  }
+
+  expect tab.has_text(css(".alert"), "There are 11 damaged diaries here.")
+  for number in reverse 1..=11 {
+    expect download(tab, "Save the damaged diary") == "Number {number}"
+    tab.click("Forget it")
+    tab.click("Yes, forget it")
+  }
+
+  expect not is_warned(tab) and tab.stored_keys(:unsent) == ["diary"]
+}
+
 type Step = damage | change | change_elsewhere | move | reload | fill_or_free | decline | forget
 
 // The texts are ones that a careless reader would trim, mend or take for nothing.
@@ -56,16 +122,17 @@ fn choose_another_dish(tab: BrowserTab) {
   tab.click(css(".other:first-child button"))
 }
 
-test "whatever happens, the latest damaged text is on offer exactly until he forgets it" {
+test "whatever happens, each damaged text is kept until he forgets it, and the latest is on offer" {
   set_time_limit(120s)
   var rng = random.new(each(0..6))
   tab = open_with(each("diary", "diary.unread"), "The first")
-  var latest: Text? = "The first", is_full = false
-  for _ in 0..20 {
+  var kept: List<Text> = ["The first"], unused = damaged_texts, is_full = false
+  for step in 0..20 {
     match Step.all[rng.below(Step.all.size)] {
-      :damage => {
-        latest = damaged_texts[rng.below(damaged_texts.size)]
-        tab.store(:unsent, "diary", latest)
+      // If one hasn't been set aside yet, the test itself would destroy it.
+      :damage => if not kept.any(it => it == tab.stored(:unsent, "diary")) {
+        kept.push(unused.pop() else "Damaged at step {step}")
+        tab.store(:unsent, "diary", kept.last())
       }
       :change => choose_another_dish(tab)
       :change_elsewhere => {
@@ -79,18 +146,18 @@ test "whatever happens, the latest damaged text is on offer exactly until he for
         is_full = not is_full
         tab.set_storage_full(is_full)
       }
-      :decline => if latest is not none {
+      :decline => if not kept.is_empty() {
         tab.click("Forget it")
         tab.click("Keep it")
       }
-      :forget => if latest is not none {
+      :forget => if not kept.is_empty() {
         tab.click("Forget it")
         tab.click("Yes, forget it")
-        latest = none
+        _ = kept.pop()
       }
     }
 
-    expect is_warned(tab) == (latest is not none)
-    if latest is some(text) { expect download(tab, "Save the damaged diary") == text }
+    expect is_warned(tab) == not kept.is_empty()
+    if kept.last() is some(text) { expect download(tab, "Save the damaged diary") == text }
   }
 }

@@ -3,6 +3,7 @@ import icons { Icon }
 import router
 import widgets/dialog
 import widgets/toasts
+import ../parts/damaged_diary { DamagedDiary }
 import ../state/kitchen
 
 pub view Frame(children: view()) {
@@ -43,12 +44,7 @@ view Warnings() {
       "save a copy."
     </p>
   }
-  if kitchen.is_damaged {
-    <p class="alert danger" role="alert">
-      "The diary that was saved here couldn't be read. If you have a copy, go to Diary and bring "
-      "it in."
-    </p>
-  }
+  <DamagedDiary/>
   if kitchen.is_sample {
     <aside class="row sample">
       <p>

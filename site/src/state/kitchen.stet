@@ -1,5 +1,6 @@
 // The diary as it's saved in the browser, and all that follows from it. The screens read it here,
 // and can change it only by these functions.
+import json
 import storage
 import ../book/book
 import ../book/sample
@@ -14,14 +15,23 @@ import ../rules/suggest
 import ../rules/supper { Supper }
 import ./calendar
 
+const diary_key = "diary"
+
+// Before the slot saves over text that it can't read, it copies that text here. If this is taken,
+// it goes on to "diary.unread.2", and so on.
+const set_aside_key = "diary.unread"
+
 // This area outlasts a crash of the browser.
-live store = storage.slot("diary", Diary(), area: :unsent, shows_notice: false)
+live store = storage.slot(diary_key, Diary(), area: :unsent, shows_notice: false)
+live other_tabs = storage.watch(diary_key, on.outside_change: look_for_damage())
+
+// The saved diaries that couldn't be read, oldest first. Each stays until he says to forget it.
+pub var damaged = find_damaged()
 
 // While the sample is open it stands in for his diary, and nothing is saved.
 var sample_diary: Diary? = none
 
 pub live has_save_failed = @store.has_failed
-pub live is_damaged = @store.is_unreadable
 pub live is_sample = @sample_diary is not none
 pub live current = @sample_diary else @store.value
 pub live suppers = @current.suppers
@@ -78,6 +88,7 @@ fn change<E>(make_change: pure fn(edit Diary) fails E) {
     make_change(edit opened)
   } else {
     @store.change(make_change)
+    look_for_damage()
   }
 }
 
@@ -106,4 +117,34 @@ pub fn remove_card(id: Str) { change(it => it.remove_card(id)) }
 pub fn bring_in(other: Diary) {
   today = calendar.today
   change(it => it.bring_in(other, today))
+}
+
+fn set_aside_keys() -> List<Text> {
+  keys = Storage.keys(:unsent).filter(key => key.starts_with(set_aside_key))
+  keys.sorted_by(key => (key.size, key))
+}
+
+fn find_damaged() -> List<Text> {
+  set_aside = set_aside_keys().filter_map(key => Storage.get(:unsent, key))
+  text = Storage.get(:unsent, diary_key) else return set_aside
+  if json.try_decode<Diary>(text) is not none { return set_aside }
+  set_aside.filter(it => it != text) + [text]
+}
+
+fn look_for_damage() { @damaged = find_damaged() }
+
+// This goes by the text, since another tab may have moved it while he was being asked.
+pub fn forget_damaged(text: Str) {
+  if Storage.get(:unsent, diary_key) == text {
+    _ = Storage.set(:unsent, diary_key, none)
+
+    // A slot with an unsaved change would take that for another tab's work, and never save again.
+    if @store.has_failed { @store.set(@store.value) }
+  }
+
+  for key in set_aside_keys() {
+    if Storage.get(:unsent, key) == text { _ = Storage.set(:unsent, key, none) }
+  }
+
+  look_for_damage()
 }
