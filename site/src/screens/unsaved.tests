@@ -1,5 +1,5 @@
 import test_tabs { BrowserTab, css, open_tab }
-import ./visits { fill_in_supper }
+import ./visits { add_card, cooked, fill_in_supper, open_diary, saved }
 
 with test_tabs
 
@@ -32,4 +32,84 @@ test "once a later save has taken in the unsaved supper, a reload asks nothing" 
   tab.reload()
   expect tab.browser_messages().is_empty()
   expect tab.texts(css(".entry h3")) == ["Beef stew", "Tomato soup"]
+}
+
+type Change = supper | correction | removal | card | card_removal | choice | goal | copied_in
+
+fn make(tab: BrowserTab, change: Change) {
+  match change {
+    :supper => cook(tab, "Tomato soup")
+    :correction => {
+      tab.click("Diary")
+      tab.click("Change Cheese omelet on Feb 1, 2027")
+      fill_in_supper(tab, "Cheese omelet", "So-so")
+    }
+    :removal => {
+      tab.click("Diary")
+      tab.click("Remove Cheese omelet on Feb 1, 2027")
+      tab.click("Remove it")
+    }
+    :card => {
+      tab.click("Change this card")
+      tab.type("Whose recipe is it?", "Ruth")
+      tab.click("Save the card")
+    }
+    :card_removal => {
+      tab.click("Remove this card")
+      tab.click("Remove it")
+    }
+    :choice => {
+      tab.click("Today")
+      tab.click(css(".other:first-child button"))
+    }
+    :goal => tab.click("I miss this one")
+    :copied_in => {
+      tab.click("Diary")
+      contents = `{"suppers": [], "cards": [], "missed_id": "quiche"}`
+      tab.add_file("copy.json", "application/json", contents)
+      tab.type(css("input[type=file]"), "copy.json")
+    }
+  }
+}
+
+test "whatever he changed, a reload asks exactly when the change wasn't saved" {
+  set_time_limit(120s)
+  is_full = each(true, false)
+  tab = open_diary("/", [cooked(1, "omelet")])
+  add_card(tab, "Scones", "Bake them")
+  before = saved(tab)
+  tab.set_storage_full(is_full)
+  make(tab, Change.all[each(0..Change.all.size)])
+  tab.reload()
+  expect (saved(tab) == before) == is_full
+  expect tab.browser_messages().size == if is_full { 1 } else { 0 }
+}
+
+test "the sample asks nothing, but doesn't hide that his own change is unsaved" {
+  has_own_change = each(false, true)
+  tab = open_tab("/")
+  tab.set_storage_full(true)
+  if has_own_change { make(tab, :choice) }
+  tab.click("Look around a sample diary")
+  cook(tab, "Tomato soup")
+  tab.reload()
+  expect tab.browser_messages().size == if has_own_change { 1 } else { 0 }
+}
+
+test "a tab that another has overtaken goes on asking, and he recovers by a copy" {
+  tab = open_tab("/")
+  tab.set_storage_full(true)
+  cook(tab, "Tomato soup")
+  tab.set_storage_full(false)
+  cook(open_tab("/"), "Beef stew")
+  cook(tab, "Cheese omelet")
+  expect tab.has_text(css(".alert"), "couldn't save")
+
+  tab.click("Diary")
+  tab.click("Save a copy")
+  tab.add_file("copy.json", "application/json", tab.downloads()[0].body)
+  tab.reload()
+  expect tab.browser_messages() == ["Leave site?"]
+  tab.type(css("input[type=file]"), "copy.json")
+  expect saved(tab).suppers.map(it => it.dish_name) == ["Beef stew", "Tomato soup", "Cheese omelet"]
 }
