@@ -1,5 +1,6 @@
 // The diary as it's saved in the browser, and all that follows from it. The screens read it here,
 // and can change it only by these functions.
+import browser
 import json
 import storage
 import ../book/book
@@ -64,6 +65,12 @@ pub live suggestions = suggest.suggest(
   heading: heading(),
   chosen: @current.chosen_id(calendar.today),
 )
+
+// `router.ask_before_leaving` would also ask at each move between screens, which loses nothing.
+task keep_unsaved_changes {
+  run while @has_save_failed
+  window.on_beforeunload(event => event.prevent_default())
+}
 
 fn heading() -> Heading? {
   Heading { goal_id: (try @goal).id, next_id: (try @stops.first()).dish.id }
