@@ -1,19 +1,12 @@
 import json
-import test_tabs { BrowserTab, css, open_tab, wait }
+import test_tabs { css, open_tab, wait }
 import time { Date }
 import ../rules/dish { Dish }
 import ../rules/recipe { Recipe }
 import ../rules/supper { Supper }
-import ../screens/visits { add_card, cooked, open_diary, saved, write_down }
+import ../screens/visits { add_card, choose_copy, cooked, open_diary, saved, write_down }
 
 with test_tabs
-
-fn choose_copy(tab: BrowserTab, contents: [u8]) -> Text {
-  tab.visit("/diary")
-  tab.add_file("copy.json", "application/json", contents)
-  tab.type(css("input[type=file]"), "copy.json")
-  tab.texts(css(".report"))[0]
-}
 
 test "a copy carries the diary to another device, and keeps what's there" {
   old_tab =

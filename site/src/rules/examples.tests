@@ -5,6 +5,7 @@ import ./skill { Skill }
 import ./supper { Outcome, Supper }
 
 pub fn february(day: Int) -> Date { Date.of(2027, 2, day) else panic("February has no such day") }
+pub fn march(day: Int) -> Date { Date.of(2027, 3, day) else panic("March has no such day") }
 
 pub fn tried(day: Int, skills: List<Skill>, outcome: Outcome, trouble: Skill? = none) -> Supper {
   Supper {

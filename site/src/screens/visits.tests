@@ -1,6 +1,6 @@
 // Opens the page on a diary that's already been written in. The page's today is March 1, 2027.
 import json
-import test_tabs { BrowserTab, open_tab }
+import test_tabs { BrowserTab, css, open_tab }
 import ../book/book
 import ../rules/diary { Diary }
 import ../rules/examples
@@ -47,4 +47,12 @@ pub fn add_card(tab: BrowserTab, name: Str, method: Str) {
   tab.type("What's the dish called?", name)
   tab.type("What does the card say to do?", method)
   tab.click("Save the card")
+}
+
+// Returns the report.
+pub fn choose_copy(tab: BrowserTab, contents: [u8]) -> Text {
+  tab.visit("/diary")
+  tab.add_file("copy.json", "application/json", contents)
+  tab.type(css("input[type=file]"), "copy.json")
+  tab.texts(css(".report"))[0]
 }
