@@ -3,6 +3,7 @@ import json { Json }
 import time { Date }
 import ./address { fits_in_address }
 import ./card { can_be_card, has_its_own_page, is_in_book }
+import ./history
 import ./progress
 import ./recipe { Recipe }
 import ./skill { Skill }
@@ -83,6 +84,16 @@ pub fn Diary.write(edit self, supper: Supper, today: Date) {
   claim if is_just_made { @chosen_id(today) != supper.dish_id }
   claim @choice == old @choice
     or (is_just_made and (old @choice)?.dish_id == supper.dish_id and @choice is none)
+
+  // On no day to come does a note that's misdated now take the place of the one that he has
+  // written.
+  claim if succeeds and is_new and supper.note != "" {
+    every any_day: Date {
+      history.last_noted(@suppers, supper.dish_id, any_day) is some(last)
+        and last.day <= today
+        and (supper.day < today or last == supper)
+    }
+  }
 
   // However a new supper went, it takes no skill away.
   claim every skill: Skill {

@@ -77,3 +77,35 @@ test "a copy adds what's missing, once and in its order, and changes nothing of 
     missed_id: "soup",
   }
 }
+
+// An evening is the day by a clock that may be wrong, how late it's written, and if it has a note.
+fn diary_of(device: Str, evenings: [(u8, Bool, Bool)]) -> Diary {
+  var diary = Diary()
+  for i, (clock, is_late, has_note) in evenings {
+    today = 2 + clock % 4
+    note = if has_note { "{device} {i}" } else { "" }
+    supper = made(if is_late { today - 1 } else { today }, soup, note: note)
+    diary.write(Supper { ..supper, id: "{device}-{i}" }, february(today))
+  }
+
+  diary
+}
+
+fn last_on_soup(diary: Diary) -> Supper? { history.last_noted(diary.suppers, "soup", february(9)) }
+
+test "a copy's last note takes over exactly when it's from a later day, and copies keep that" (
+  here: List<(u8, Bool, Bool)>,
+  there: List<(u8, Bool, Bool)>,
+) {
+  var diary = diary_of("here", here)
+  other = diary_of("there", there)
+  (his, theirs) = (last_on_soup(diary), last_on_soup(other))
+  is_later = his is none or (his is some(a) and theirs is some(b) and b.day > a.day)
+  expected = if is_later { theirs } else { his }
+  diary.bring_in(other, february(9))
+  expect last_on_soup(diary) == expected
+
+  var fresh = Diary()
+  fresh.bring_in(diary, february(9))
+  expect last_on_soup(fresh) == expected
+}
