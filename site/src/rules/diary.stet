@@ -2,6 +2,7 @@
 import json { Json }
 import time { Date }
 import ./address { fits_in_address }
+import ./behind { Behind, overtaken_by, ties_between }
 import ./card { can_be_card, has_its_own_page, is_in_book }
 import ./history
 import ./progress
@@ -18,6 +19,7 @@ pub type Diary {
   pub readonly cards: List<Recipe>,
   pub missed_id: Text? = none,
   pub choice: Choice? = none,
+  pub readonly behind: List<Behind> = [],
 }
   // However a card comes in, it has skills and an id that isn't the book's. This can't be said of
   // every Diary, since one that an earlier version saved with such a card must still be readable.
@@ -27,6 +29,8 @@ pub type Diary {
   // Only writing or removing a supper can touch those that are there, so nothing else can take a
   // skill away.
   claim every method except [write, remove_supper] { @suppers.starts_with(old @suppers) }
+  // Nor can anything but writing bring forward a note that's been put behind another.
+  claim every method except [write] { @behind.starts_with(old @behind) }
   // Nothing gets in twice, so a correction or a removal is always of the one that he meant.
   claim every method {
     if has_each_supper_once(old @suppers) { has_each_supper_once(@suppers) }
@@ -77,7 +81,7 @@ pub fn Diary.write(edit self, supper: Supper, today: Date) {
     }
   }
 
-  claim identical(self, Diary { ..old self, suppers: @suppers, choice: @choice })
+  claim identical(self, Diary { ..old self, suppers: @suppers, choice: @choice, behind: @behind })
 
   // The dish that he has just made is no longer his waiting choice. Any other choice is kept.
   spec is_just_made = is_new and supper.day == today
@@ -89,10 +93,19 @@ pub fn Diary.write(edit self, supper: Supper, today: Date) {
   // written.
   claim if succeeds and is_new and supper.note != "" {
     every any_day: Date {
-      history.last_noted(@suppers, supper.dish_id, any_day) is some(last)
+      history.last_noted(@suppers, @behind, supper.dish_id, any_day) is some(last)
         and last.day <= today
         and (supper.day < today or last == supper)
     }
+  }
+
+  // A note stays behind another until he corrects its own day or words.
+  claim every it in old @behind {
+    @behind.has(it)
+      or (it.id == supper.id
+        and (is_new or any was in old @suppers {
+          was.id == supper.id and (was.day != supper.day or was.note != supper.note)
+        }))
   }
 
   // However a new supper went, it takes no skill away.
@@ -104,8 +117,19 @@ pub fn Diary.write(edit self, supper: Supper, today: Date) {
 
   if supper.day > today { fail DayHasNotCome {} }
   match @suppers.find_where(other => other.id == supper.id) {
-    some(at) => @suppers[at] = supper
+    some(at) => {
+      was = replace(edit @suppers[at], supper)
+      if was.day != supper.day or was.note != supper.note {
+        @behind.retain(it => it.id != supper.id)
+      }
+
+      if was.dish_id != supper.dish_id or was.note != supper.note {
+        @behind.append(overtaken_by(supper, @suppers[..at], today))
+      }
+    }
     none => {
+      @behind.append(overtaken_by(supper, @suppers, today))
+      @behind.retain(it => it.id != supper.id)
       @suppers.push(supper)
       if supper.day == today and @choice?.dish_id == supper.dish_id { @choice = none }
     }
@@ -184,9 +208,13 @@ pub fn Diary.bring_in(edit self, other: Diary, today: Date) {
     @suppers == old @suppers + other.suppers.filter(it => is_wanted(it, old @suppers, today))
   }
 
+  // A note that comes in never displaces one of his from the same day.
+  claim history.keeps_his_ahead(@suppers, @behind, (old @suppers).size)
+
   claim @missed_id == if old @missed_id is none { other.missed_id } else { old @missed_id }
   claim @choice == old @choice
 
+  his_count = @suppers.size
   var ids = Set.of(@suppers.map(supper => supper.id))
   for at, supper in other.suppers {
     invariant every id: Text {
@@ -203,12 +231,28 @@ pub fn Diary.bring_in(edit self, other: Diary, today: Date) {
     if ids.add(supper.id) { @suppers.push(supper) }
   }
 
+  (his, added) = (@suppers[..his_count], @suppers[his_count..])
+  @behind.append(other.order_to_keep(his, added))
+  @behind.append(ties_between(added, his))
+  proof history.his_own_notes_win_ties(@suppers, @behind, his_count)
+
   for card in other.cards {
     if not can_be_card(card.dish) { continue }
     if not @cards.any(it => it.dish.id == card.dish.id) { @cards.push(card) }
   }
 
   if @missed_id is none { @missed_id = other.missed_id }
+}
+
+// What a copy knows of the order of the notes that it has `added`. It doesn't reorder `his` among
+// themselves, or hold back one whose day or note he has corrected.
+fn Diary.order_to_keep(self, his: [Supper], added: [Supper]) -> List<Behind> {
+  added_ids = Set.of(added.map(it => it.id))
+  as_copied = Set.of(@suppers.map(it => (it.id, it.day, it.note)))
+  unchanged_ids = Set.of(his.filter(it => as_copied.has((it.id, it.day, it.note))).map(it => it.id))
+  @behind.filter(
+    it => added_ids.has(it.id) or (unchanged_ids.has(it.id) and added_ids.has(it.ahead_id))
+  )
 }
 
 // The cards to show beside the book. An earlier version may have taken in one with a book's id.

@@ -91,7 +91,9 @@ fn diary_of(device: Str, evenings: [(u8, Bool, Bool)]) -> Diary {
   diary
 }
 
-fn last_on_soup(diary: Diary) -> Supper? { history.last_noted(diary.suppers, "soup", february(9)) }
+fn last_on_soup(diary: Diary) -> Supper? {
+  history.last_noted(diary.suppers, diary.behind, "soup", february(9))
+}
 
 test "a copy's last note takes over exactly when it's from a later day, and copies keep that" (
   here: List<(u8, Bool, Bool)>,
@@ -108,4 +110,100 @@ test "a copy's last note takes over exactly when it's from a later day, and copi
   var fresh = Diary()
   fresh.bring_in(diary, february(9))
   expect last_on_soup(fresh) == expected
+}
+
+const misdated = made(4, soup, note: "Misdated")
+const tonight = made(1, soup, note: "Tonight")
+
+fn written_in_order(suppers: [Supper]) -> Diary {
+  var diary = Diary()
+  for supper in suppers { diary.write(supper, supper.day) }
+  diary
+}
+
+test "only a correction to its day or its note brings a misdated note forward" {
+  (corrected, expected) = each(
+    (Supper { ..misdated, note: "Corrected" }, "Corrected"),
+    (Supper { ..misdated, day: february(3) }, "Misdated"),
+    (Supper { ..misdated, outcome: :so_so }, "Tonight"),
+    (misdated, "Tonight"),
+    (Supper { ..tonight, day: february(2), note: "Reworded" }, "Reworded"),
+    (Supper { ..tonight, day: february(4) }, "Tonight"),
+  )
+  var diary = written_in_order([misdated, tonight])
+  diary.write(corrected, february(5))
+  expect last_on_soup(diary)?.note == expected
+}
+
+test "a misdated note is the last again once the other is gone" {
+  var diary = written_in_order([misdated, tonight])
+  match each(0..3) {
+    0 => diary.remove_supper(tonight.id)
+    1 => diary.write(Supper { ..tonight, note: "" }, february(1))
+    else => diary.write(Supper { ..tonight, dish_id: "stew" }, february(1))
+  }
+
+  expect last_on_soup(diary) == misdated
+}
+
+test "a note that he adds to tonight's supper afterward stays ahead too" {
+  at_first = each(Supper { ..tonight, note: "" }, Supper { ..tonight, dish_id: "stew" })
+  expect last_on_soup(written_in_order([misdated, at_first])) == misdated
+  expect last_on_soup(written_in_order([misdated, at_first, tonight])) == tonight
+}
+
+test "a misdated note stays behind, whichever of the two a copy brings" {
+  both = written_in_order([misdated, tonight])
+  var diary = written_in_order([each(misdated, tonight)])
+  diary.bring_in(both, february(2))
+  diary.bring_in(both, february(5))
+  expect diary.suppers.size == 2 and last_on_soup(diary) == tonight
+}
+
+test "a misdated supper that he removed comes back behind, even from an older copy" {
+  var diary = written_in_order([misdated, tonight])
+  diary.remove_supper(misdated.id)
+  diary.bring_in(written_in_order([misdated]), february(5))
+  expect diary.suppers.size == 2 and last_on_soup(diary) == tonight
+}
+
+test "a copy doesn't put back behind a misdated note that he has corrected" {
+  both = written_in_order([misdated, tonight])
+  corrected = Supper { ..misdated, note: "Corrected" }
+  var diary = each(copy both, written_in_order([misdated]))
+  diary.write(corrected, february(5))
+  diary.bring_in(both, february(5))
+  expect last_on_soup(diary) == corrected
+}
+
+test "each device keeps its own note as the last, however often they swap copies" {
+  theirs = Supper { ..tonight, id: "theirs", note: "Theirs" }
+  var here = written_in_order([tonight]), there = written_in_order([theirs])
+  for _ in 0..2 {
+    here.bring_in(there, february(1))
+    there.bring_in(here, february(1))
+  }
+
+  expect last_on_soup(here) == tonight and last_on_soup(there) == theirs
+}
+
+test "a copy's note stays behind his only while they share a day, and he hasn't reworded it" {
+  his = made(4, soup, note: "His")
+  theirs = Supper { ..his, id: "theirs", note: "Theirs" }
+  var diary = written_in_order([his])
+  diary.bring_in(written_in_order([theirs]), february(4))
+  expect last_on_soup(diary) == his
+  corrected = each(Supper { ..his, day: february(3) }, Supper { ..theirs, note: "Reworded" })
+  diary.write(corrected, february(4))
+  expect last_on_soup(diary)?.id == "theirs"
+}
+
+test "a hand-edited copy can't hide every note by putting each behind the other" {
+  cause = each(behind.Cause.misdated, behind.Cause.copied)
+  other = Supper { ..tonight, id: "other", day: february(each(1, 2)) }
+  ids: List<Text> = [tonight.id, other.id]
+  circle = ids.flat_map(id => ids.map(ahead_id => Behind { id, ahead_id, cause }))
+  var diary = Diary()
+  diary.bring_in(Diary { suppers: [tonight, other], cards: [], behind: circle }, february(2))
+  expect last_on_soup(diary) is not none
 }

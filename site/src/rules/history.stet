@@ -1,22 +1,12 @@
 // What the diary remembers about one dish. The suppers are in the order that they were written,
 // which isn't always the order of their days.
 import time { Date }
+import ./behind { Behind, are_rivals }
 import ./skill { Skill }
 import ./supper { Supper }
 
 spec fn is_note_on(supper: Supper, dish_id: Str) -> Bool {
   supper.dish_id == dish_id and supper.note != ""
-}
-
-// A supper can be dated after today if the clock was wrong, or if an earlier version took it from a
-// copy. Its note gives way to any that he has written since.
-spec fn could_be_last(suppers: [Supper], at: Int, dish_id: Str, today: Date) -> Bool {
-  supper = suppers.get(at) else return false
-  gives_way = supper.day > today and any later in at + 1..suppers.size {
-    is_note_on(suppers[later], dish_id) and suppers[later].day <= today
-  }
-
-  is_note_on(supper, dish_id) and not gives_way
 }
 
 spec fn is_no_later(suppers: [Supper], a: Int, b: Int) -> Bool {
@@ -25,49 +15,165 @@ spec fn is_no_later(suppers: [Supper], a: Int, b: Int) -> Bool {
   suppers[a].day < suppers[b].day or (suppers[a].day == suppers[b].day and a <= b)
 }
 
+// A supper can be dated after today if the clock was wrong, or if an earlier version took it from a
+// copy. Its note gives way to any that he has written since: until its day comes, and for good if
+// that's in `behind`.
+spec fn gives_way(suppers: [Supper], behind: [Behind], at: Int, today: Date) -> Bool {
+  supper = suppers.get(at) else return false
+  any to in 0..suppers.size {
+    is_note_on(suppers[to], supper.dish_id)
+      and not is_no_later(suppers, at, to)
+      and ((at < to and suppers[to].day <= today < supper.day)
+        or behind.has(Behind { id: supper.id, ahead_id: suppers[to].id, cause: :misdated }))
+  }
+}
+
+spec fn stands(suppers: [Supper], behind: [Behind], at: Int, dish_id: Str, today: Date) -> Bool {
+  supper = suppers.get(at) else return false
+  is_note_on(supper, dish_id) and not gives_way(suppers, behind, at, today)
+}
+
+// A copy's note also yields to one from the same day that was here first.
+spec fn could_be_last(
+  suppers: [Supper],
+  behind: [Behind],
+  at: Int,
+  dish_id: Str,
+  today: Date,
+) -> Bool {
+  supper = suppers.get(at) else return false
+  stands(suppers, behind, at, dish_id, today) and not any his in 0..at {
+    stands(suppers, behind, his, dish_id, today)
+      and suppers[his].day == supper.day
+      and behind.has(Behind { id: supper.id, ahead_id: suppers[his].id, cause: :copied })
+  }
+}
+
 // `found` is the supper that has his last note on a dish: the one from the latest day, and of
 // those the last to be written. It's none only if he has never left a note on that dish.
-pub spec fn is_last_noted(found: Supper?, suppers: [Supper], dish_id: Str, today: Date) -> Bool {
+pub spec fn is_last_noted(
+  found: Supper?,
+  suppers: [Supper],
+  behind: [Behind],
+  dish_id: Str,
+  today: Date,
+) -> Bool {
   last = found else return every supper in suppers { not is_note_on(supper, dish_id) }
 
   any at in 0..suppers.size {
     suppers[at] == last
-      and could_be_last(suppers, at, dish_id, today)
+      and could_be_last(suppers, behind, at, dish_id, today)
       and every other in 0..suppers.size {
-        if could_be_last(suppers, other, dish_id, today) { is_no_later(suppers, other, at) }
+        if could_be_last(suppers, behind, other, dish_id, today) { is_no_later(suppers, other, at) }
       }
   }
 }
 
 // A later supper with no note doesn't hide an earlier note.
-pub fn last_noted(suppers: [Supper], dish_id: Str, today: Date) -> Supper? {
-  claim is_last_noted(result, suppers, dish_id, today)
+pub fn last_noted(suppers: [Supper], behind: [Behind], dish_id: Str, today: Date) -> Supper? {
+  claim is_last_noted(result, suppers, behind, dish_id, today)
 
   // Whatever else is in the diary, nothing hides the note that he has just written on today's
-  // supper.
+  // supper. Only one from a copy can be the newest and already be behind another.
   claim if suppers.last() is some(newest) and newest.day == today and is_note_on(newest, dish_id) {
-    result == newest
+    result == newest or any it in behind { it.id == newest.id }
   }
 
-  last_sound = suppers.find_last_where(
-    supper => supper.dish_id == dish_id and not supper.note.is_empty() and supper.day <= today
-  )
-  var latest: Size? = none
+  var standing = List<Int>()
   for at, supper in suppers {
-    invariant if latest is some(best) { best < at and could_be_last(suppers, best, dish_id, today) }
-    invariant every other in 0..at {
-      if could_be_last(suppers, other, dish_id, today) {
-        latest is some(best) and is_no_later(suppers, other, best)
-      }
+    invariant every i: Int {
+      standing.has(i) == (0 <= i < at and stands(suppers, behind, i, dish_id, today))
     }
 
     if supper.dish_id != dish_id or supper.note.is_empty() { continue }
-    if supper.day > today and last_sound is some(sound) and at < sound { continue }
-    if latest is some(best) and supper.day < suppers[best].day { continue }
-    latest = at
+    if not has_given_way(suppers, behind, at, today) { standing.push(at) }
   }
 
-  suppers[try latest]
+  proof some_note_stands(suppers, behind, dish_id, today)
+  day = try standing.map(at => suppers[at].day).max()
+  tied = standing.filter(at => suppers[at].day == day)
+  var last = try tied.min()
+  for i, at in tied {
+    invariant could_be_last(suppers, behind, last, dish_id, today) and suppers[last].day == day
+    invariant every seen in tied[..i] {
+      if could_be_last(suppers, behind, seen, dish_id, today) { seen <= last }
+    }
+
+    if at > last and not is_copied_behind(suppers, behind, at, tied) { last = at }
+  }
+
+  prove every other in 0..suppers.size {
+    if could_be_last(suppers, behind, other, dish_id, today) { is_no_later(suppers, other, last) }
+  }
+
+  suppers[last]
+}
+
+fn has_given_way(suppers: [Supper], behind: [Behind], at: Int, today: Date) -> Bool {
+  require 0 <= at < suppers.size
+  claim result == gives_way(suppers, behind, at, today)
+
+  supper = suppers[at]
+  if supper.day <= today and not behind.any(it => it.cause == :misdated and it.id == supper.id) {
+    return false
+  }
+
+  for to, other in suppers {
+    if other.dish_id != supper.dish_id or other.note.is_empty() { continue }
+    if (other.day, to) >= (supper.day, at) { continue }
+    if at < to and other.day <= today < supper.day { return true }
+    if behind.has(Behind { id: supper.id, ahead_id: other.id, cause: :misdated }) { return true }
+  }
+
+  false
+}
+
+// A note only gives way to one that it would otherwise hide, so the very first stands.
+proof fn some_note_stands(suppers: [Supper], behind: [Behind], dish_id: Str, today: Date) {
+  claim if any supper in suppers { is_note_on(supper, dish_id) } {
+    any at in 0..suppers.size { stands(suppers, behind, at, dish_id, today) }
+  }
+
+  notes = range_list(0, suppers.size).filter(at => is_note_on(suppers[at], dish_id))
+  first_day = notes.map(at => suppers[at].day).min() else return
+  first = notes.filter(at => suppers[at].day == first_day).min() else return
+  prove stands(suppers, behind, first, dish_id, today)
+}
+
+fn is_copied_behind(suppers: [Supper], behind: [Behind], at: Int, tied: [Int]) -> Bool {
+  tied.any(
+    his => his < at
+      and behind.has(Behind { id: suppers[at].id, ahead_id: suppers[his].id, cause: :copied })
+  )
+}
+
+// The first `his_count` suppers are his own, and the rest have come from a copy.
+pub proof fn his_own_notes_win_ties(suppers: [Supper], behind: [Behind], his_count: Size) {
+  require his_count <= suppers.size
+  require every supper in suppers[his_count..] {
+    every it in suppers[..his_count] {
+      if it.day == supper.day and are_rivals(it, supper) {
+        behind.has(Behind { id: supper.id, ahead_id: it.id, cause: :copied })
+      }
+    }
+  }
+
+  claim keeps_his_ahead(suppers, behind, his_count)
+}
+
+// On no day is the last note a copy's, if one of his own from the same day stands.
+pub spec fn keeps_his_ahead(suppers: [Supper], behind: [Behind], his_count: Int) -> Bool {
+  require 0 <= his_count <= suppers.size
+
+  every his in 0..his_count {
+    every today: Date {
+      own = suppers[his]
+      last = last_noted(suppers, behind, own.dish_id, today)
+      if stands(suppers, behind, his, own.dish_id, today) and last is some(found) {
+        found.day != own.day or suppers[..his_count].has(found)
+      }
+    }
+  }
 }
 
 // The day to suggest a dish for: today, until today's supper has been written down.

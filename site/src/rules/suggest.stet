@@ -1,5 +1,6 @@
 // Chooses the dishes to suggest for his next supper.
 import time { Date }
+import ./behind { Behind }
 import ./dish { Dish }
 import ./history
 import ./progress
@@ -35,6 +36,7 @@ pub fn suggest(
   today: Date,
   heading: Heading? = none,
   chosen: Text? = none,
+  behind: [Behind] = [],
 ) -> List<Suggestion> {
   // A suggested dish needs at most one skill that he hasn't shown, and he's told which.
   claim every suggestion in result {
@@ -46,7 +48,7 @@ pub fn suggest(
 
   // His last note comes with it.
   claim every suggestion in result {
-    history.is_last_noted(suggestion.last_noted, suppers, suggestion.dish.id, today)
+    history.is_last_noted(suggestion.last_noted, suppers, behind, suggestion.dish.id, today)
   }
 
   // Every dish that's within reach is offered, once, and no other.
@@ -75,7 +77,7 @@ pub fn suggest(
       dish,
       reason: outlook.reason_for(dish, last_time),
       new_skill: dish.new_skills(shown).first(),
-      last_noted: history.last_noted(suppers, dish.id, today),
+      last_noted: history.last_noted(suppers, behind, dish.id, today),
       last_made: last_time?.day,
     })
   }

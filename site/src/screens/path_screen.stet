@@ -110,7 +110,7 @@ view StepAhead(stop: path.Stop, is_next: Bool) {
           "Nothing new to learn."
         }
       </p>
-      <NoteSlip noted={history.last_noted(kitchen.suppers, stop.dish.id, calendar.today)}/>
+      <NoteSlip noted={kitchen.last_noted(stop.dish.id)}/>
     </div>
   </li>
 }

@@ -38,7 +38,7 @@ view Introduction(recipe: Recipe) {
       <p class="muted">{recipe.takes}</p>
     </div>
     <SkillTags skills={recipe.dish.skills}/>
-    <NoteSlip noted={history.last_noted(kitchen.suppers, id, calendar.today)}/>
+    <NoteSlip noted={kitchen.last_noted(id)}/>
     <div class="row actions">
       <a class="button primary" href="/supper?made={id}">"I made this"</a>
       if kitchen.suggestions.find_where(it => it.dish.id == id) is some(place) and place > 0 {

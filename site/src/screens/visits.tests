@@ -14,7 +14,10 @@ pub fn cooked(day: Int, dish_id: Str, outcome: Outcome = :well, note: Str = "") 
 
 pub fn open_diary(address: Str, suppers: [Supper], missed_id: Text? = none) -> BrowserTab {
   var written = Diary()
-  for supper in suppers { written.write(supper, supper.day) }
+
+  // They're all written on the latest of their days, so that none was misdated when another was.
+  today = suppers.map(it => it.day).max() else examples.march(1)
+  for supper in suppers { written.write(supper, today) }
   written.missed_id = missed_id
 
   tab = open_tab("/")

@@ -64,6 +64,7 @@ pub live suggestions = suggest.suggest(
   calendar.today,
   heading: heading(),
   chosen: @current.chosen_id(calendar.today),
+  behind: @current.behind,
 )
 
 // `router.ask_before_leaving` would also ask at each move between screens, which loses nothing.
@@ -82,6 +83,10 @@ pub fn recipe_for(dish_id: Str) -> Recipe? {
 
 // This is none for a dish from the book, which can't be changed.
 pub fn card_for(dish_id: Str) -> Recipe? { @cards.first_where(card => card.dish.id == dish_id) }
+
+pub fn last_noted(dish_id: Str) -> Supper? {
+  history.last_noted(@suppers, @current.behind, dish_id, calendar.today)
+}
 
 // A supper can outlast its recipe card.
 pub fn picture_for(dish_id: Str) -> Picture { recipe_for(dish_id)?.picture else :card }
