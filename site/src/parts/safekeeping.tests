@@ -139,3 +139,14 @@ test "whatever ids a copy has, all that comes in can be opened" {
     tab.back()
   }
 }
+
+test "he's told when a copy has a supper differently, and keeps his own" {
+  tab = open_diary("/", [cooked(1, "omelet", note: "Less salt"), cooked(2, "hash")])
+  add_card(tab, "Scones", "Bake them")
+  before = saved(tab)
+  contents = json.encode(before)
+  expect choose_copy(tab, contents.replace("Less salt", "More salt"))
+    == "Added 0 suppers and 0 cards. Kept your own version of 1 supper and 0 cards that the copy has differently."
+  expect saved(tab) == before
+  expect choose_copy(tab, contents) == "Added 0 suppers and 0 cards."
+}
