@@ -119,10 +119,7 @@ test "whatever ids a copy has, all that comes in can be opened" {
   cards = ids.map(id => Recipe { dish: Dish { id, name: "Card [{id}]", skills: [:oven] } })
 
   tab = open_tab("/")
-  _ = choose_copy(
-    tab,
-    `{"suppers":` + json.encode(suppers) + `,"cards":` + json.encode(cards) + "}",
-  )
+  _ = choose_copy(tab, diary_text(suppers, cards))
   kept = saved(tab)
   plain = "a{separator}a"
   expect kept.suppers.any(it => it.id == plain) and kept.cards.any(it => it.dish.id == plain)
@@ -149,4 +146,70 @@ test "he's told when a copy has a supper differently, and keeps his own" {
     == "Added 0 suppers and 0 cards. Kept your own version of 1 supper and 0 cards that the copy has differently."
   expect saved(tab) == before
   expect choose_copy(tab, contents) == "Added 0 suppers and 0 cards."
+}
+
+const lumpy = Supper { ..cooked(2, "macaroni", outcome: :so_so, note: "Lumpy"), trouble: :sauce }
+const scones = Recipe { dish: Dish { id: "scones", name: "Scones", skills: [:oven, :pastry] } }
+
+fn diary_text(suppers: [Supper], cards: [Recipe]) -> Text {
+  `{"suppers":` + json.encode(suppers) + `,"cards":` + json.encode(cards) + "}"
+}
+
+// Each version gets an id of its own, and he has the original under every one of those ids.
+fn report_on(suppers: List<Supper>, cards: List<Recipe>) -> Text {
+  var his_suppers = List.filled(suppers.size, lumpy), his_cards = List.filled(cards.size, scones)
+  var copied_suppers = suppers, copied_cards = cards
+  for i in 0..suppers.size { (his_suppers[i].id, copied_suppers[i].id) = ("{i}", "{i}") }
+  for i in 0..cards.size {
+    (his_cards[i].dish.id, copied_cards[i].dish.id) = ("{i}", "{i}")
+  }
+
+  tab = open_tab("/")
+  tab.store(:unsent, "diary", diary_text(his_suppers, his_cards))
+  report = choose_copy(tab, diary_text(copied_suppers, copied_cards))
+  expect saved(tab).suppers == his_suppers and saved(tab).cards == his_cards
+  report
+}
+
+test "a difference in any part that he enters is counted" {
+  expect report_on(
+    [
+      lumpy,
+      Supper { ..lumpy, day: cooked(3, "macaroni").day },
+      Supper { ..lumpy, dish_id: "quiche" },
+      Supper { ..lumpy, outcome: :badly },
+      Supper { ..lumpy, trouble: none },
+      Supper { ..lumpy, note: "" },
+    ],
+    [
+      scones,
+      Recipe { ..scones, dish: Dish { ..scones.dish, name: "Buns" } },
+      Recipe { ..scones, dish: Dish { ..scones.dish, skills: [:oven] } },
+      Recipe { ..scones, picture: :tart },
+      Recipe { ..scones, takes: "Ages" },
+      Recipe { ..scones, author: "Ruth" },
+      Recipe { ..scones, ingredients: ["Flour"] },
+      Recipe { ..scones, method: ["Knead"] },
+    ],
+  )
+    == "Added 0 suppers and 0 cards. Kept your own version of 5 suppers and 7 cards that the copy has differently."
+}
+
+test "a difference in what the page fills in isn't counted" {
+  expect report_on(
+    [Supper { ..lumpy, dish_name: "Macaroni" }, Supper { ..lumpy, skills: [:sauce] }],
+    [Recipe { ..scones, dish: Dish { ..scones.dish, skills: [:pastry, :oven] } }],
+  ) == "Added 0 suppers and 0 cards."
+}
+
+test "the report says what was added, kept and left out, and counts nothing twice" {
+  tab = open_tab("/")
+  tab.store(:unsent, "diary", diary_text([lumpy], [scones]))
+  hash = cooked(1, "hash")
+  contents = diary_text(
+    [hash, Supper { ..hash, note: "Twice" }, Supper { ..hash, id: "" }],
+    [Recipe { ..scones, author: "Ruth" }, Recipe { ..scones, author: "Mother" }],
+  )
+  expect choose_copy(tab, contents)
+    == "Added 1 supper and 0 cards. Kept your own version of 0 suppers and 1 card that the copy has differently. Left out 1 damaged supper."
 }
