@@ -6,6 +6,7 @@ import uploads
 import ../rules/address { fits_in_address }
 import ../rules/card { can_be_card }
 import ../rules/diary { Diary }
+import ../rules/differences
 import ../state/calendar
 import ../state/kitchen
 
@@ -24,10 +25,11 @@ pub view Safekeeping() {
     text = await Files.read_text(file)
     if text is some(contents) and json.try_decode<Diary>(contents) is some(other) {
       (suppers, cards) = (kitchen.suppers.size, kitchen.current.cards.size)
+      kept = kept_from(other)
       kitchen.bring_in(other)
       new_suppers = (kitchen.suppers.size - suppers).with_noun("supper", "suppers")
       new_cards = (kitchen.current.cards.size - cards).with_noun("card", "cards")
-      @report = "Added {new_suppers} and {new_cards}.{left_out_of(other)}"
+      @report = "Added {new_suppers} and {new_cards}.{kept}{left_out_of(other)}"
     } else {
       @report = "That file isn't a copy of a diary, so nothing was changed."
     }
@@ -54,6 +56,14 @@ pub view Safekeeping() {
       <p class="report" role="status">{@report}</p>
     </div>
   </aside>
+}
+
+fn kept_from(other: Diary) -> Text {
+  suppers = differences.count_suppers(kitchen.current, other)
+  cards = differences.count_cards(kitchen.current, other)
+  if suppers == 0 and cards == 0 { return "" }
+  counts = "{suppers.with_noun("supper", "suppers")} and {cards.with_noun("card", "cards")}"
+  " Kept your own version of {counts} that the copy has differently."
 }
 
 fn left_out_of(other: Diary) -> Text {
