@@ -11,10 +11,35 @@ import ./screens/recipe_screen
 import ./screens/skills
 import ./screens/supper_form
 import ./screens/today
+import ./state/kitchen
 
 // No screen removes a supper or a card without asking him first.
 claim before Diary.remove_supper(_, _) { dialog.confirm returned true }
 claim before Diary.remove_card(_, _) { dialog.confirm returned true }
+
+// Nor does any change lose one in some other way, as by emptying or replacing the whole diary.
+// Unless he has said yes, each supper and card is still there, as it was or as he has corrected it.
+claim before kitchen.put_in_place(was, now) {
+  dialog.confirm returned true or every supper in was.suppers {
+    now.suppers.has(supper)
+      or any Diary.write(_, corrected, _) returned _ {
+        corrected.id == supper.id and now.suppers.has(corrected)
+      }
+  }
+}
+
+claim before kitchen.put_in_place(was, now) {
+  dialog.confirm returned true or every card in was.cards {
+    now.cards.has(card)
+      or any Diary.save_card(_, corrected) returned _ {
+        corrected.dish.id == card.dish.id and now.cards.has(corrected)
+      }
+  }
+}
+
+// A damaged diary goes only after a yes too, and nothing else can write to the browser's storage.
+claim before kitchen.forget_damaged(_) { dialog.confirm returned true }
+claim never uses Storage.set except [kitchen.change, kitchen.forget_damaged, Storage.set_file]
 
 // A photo is in no copy, so none is replaced or erased without asking him either.
 claim before Storage.set_file(key, _) {

@@ -6,11 +6,15 @@ import ./supper { Supper }
 
 pub fn count_suppers(his: Diary, other: Diary) -> Int {
   versions = other.suppers.group_by(it => it.id)
-  his.suppers.count(own => versions.get(own.id) is some(found) and found.any(it => entered(it) != entered(own)))
+  his.suppers.count(
+    own => versions.get(own.id) is some(found) and found.any(it => entered(it) != entered(own))
+  )
 }
 
 pub fn count_cards(his: Diary, other: Diary) -> Int {
-  his.cards.count(own => other.cards.any(it => it.dish.id == own.dish.id and ticked(it) != ticked(own)))
+  his.cards.count(
+    own => other.cards.any(it => it.dish.id == own.dish.id and ticked(it) != ticked(own))
+  )
 }
 
 // The page fills in a supper's name and skills from its dish.

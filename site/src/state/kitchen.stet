@@ -99,10 +99,18 @@ fn change<E>(make_change: pure fn(edit Diary) fails E) {
   if edit @sample_diary is some(opened) {
     make_change(edit opened)
   } else {
-    @store.change(make_change)
+    @store.change(saved => {
+      var changed = copy saved
+      make_change(edit changed)
+      put_in_place(edit saved, changed)
+    })
+
     look_for_damage()
   }
 }
+
+// Every change to his diary passes through here, so that app.stet can claim what none may lose.
+fn put_in_place(edit saved: Diary, take changed: Diary) { saved = changed }
 
 pub fn choose(dish_id: Str) {
   choice = Choice { dish_id, day: @next_day }
