@@ -77,3 +77,21 @@ pub fn Outlook.priority(self, reason: Reason) -> Int {
     :again => 7
   }
 }
+
+// This is README.md's order, for every pair of reasons.
+pub proof fn reasons_come_in_order(outlook: Outlook, shaky: Skill, unsettled: Skill) {
+  spec comfort = outlook.priority(:comfort)
+  spec practice = outlook.priority(:practice(shaky))
+  spec path = outlook.priority(:on_the_path)
+  spec new_skill = outlook.priority(:new_skill)
+  spec firm_up = outlook.priority(:firm_up(unsettled))
+  spec new_dish = outlook.priority(:new_dish)
+
+  claim comfort < practice < path < new_skill < new_dish < outlook.priority(:again)
+  claim outlook.priority(:missed) == path
+  claim if outlook.needs_a_breather {
+    practice < firm_up < path
+  } else {
+    new_skill < firm_up < new_dish
+  }
+}

@@ -90,3 +90,44 @@ test "a supper from after today that shows nothing new leaves the suggestions as
   expect offered(suggest(menu, suppers + [misdated], february(10), heading: heading))
     == offered(suggest(menu, suppers, february(10), heading: heading))
 }
+
+// These work out README.md's order afresh, and don't call `Outlook`.
+fn is_breather_due(suppers: [Supper]) -> Bool {
+  last_day = suppers.map(it => it.day).max()
+  good_days = Skill.all.map(skill => progress.good_days(suppers, skill).keys())
+  good_days.count(days => 1 <= days.size <= 2) >= 3
+    and good_days.any(days => days.size == 1 and days[0] == last_day)
+}
+
+fn place_of(dish: Dish, suppers: [Supper], next_id: Str, today: Date) -> Int {
+  in_order = suppers.sorted_by(it => it.day)
+  last_time = in_order.last_where(it => it.dish_id == dish.id)
+  stages = dish.skills.map(skill => progress.stage(suppers, skill))
+
+  if dish.id == next_id { return 4 }
+  if stages.any(stage => stage is :untried | :tried) { return 5 }
+  if in_order.last()?.outcome == :badly and last_time?.outcome == :well { return 1 }
+  if dish.skills.any(skill => progress.wants_practice(suppers, skill, today)) { return 2 }
+  if stages.any(stage => stage != :dependable) {
+    return if is_breather_due(suppers) { 3 } else { 6 }
+  }
+
+  if last_time is none { 7 } else { 8 }
+}
+
+test "whatever he has cooked, the best of each kind leads in order, and resting dishes come last" (
+  past: List<(u8, Outcome, u8)>,
+  next: u8,
+) {
+  suppers =
+    past.map(((which, how, day)) => made(1 + day % 9, menu[which % menu.size], outcome: how))
+  today = february(10)
+  heading = Heading { goal_id: "pie", next_id: menu[next % menu.size].id }
+  dishes = suggest(menu, suppers, today, heading: heading).map(it => it.dish)
+  rested =
+    dishes.filter(dish => not suppers.any(it => it.dish_id == dish.id and it.day >= february(8)))
+  expect dishes.starts_with(rested)
+
+  places = rested.map(dish => place_of(dish, suppers, heading.next_id, today))
+  expect places.starts_with(Set.of(places).keys().sorted())
+}

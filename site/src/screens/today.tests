@@ -81,3 +81,28 @@ test "a dish that he chose for tomorrow, and then made tonight, isn't suggested 
   write_down(tab, "Buttered spaghetti", "Went well")
   expect tab.texts(css(".best .eyebrow, .best h2")) == ["For tomorrow", "Ham and cheese salad"]
 }
+
+const sandwich_troubles = [
+  cooked(20, "boiled-eggs"),
+  cooked(21, "fried-egg"),
+  cooked(22, "grilled-cheese", outcome: :badly),
+  cooked(23, "grilled-cheese", outcome: :badly),
+]
+
+test "after a bad night comes a dish that went well, then practice, and then the path" {
+  tab = open_diary("/", sandwich_troubles, missed_id: "shepherds-pie")
+  expect tab.texts(css(".best h2, .other h3"))
+    == ["Boiled eggs and toast", "Grilled cheese sandwich", "Ham and cheese salad"]
+}
+
+test "after a good night, practice comes before the path" {
+  tab = open_diary(
+    "/",
+    sandwich_troubles.list() + [cooked(24, "boiled-eggs")],
+    missed_id: "shepherds-pie",
+  )
+  expect tab.texts(css(".best h2, .other h3"))[..2]
+    == ["Fried egg on toast", "Ham and cheese salad"]
+  expect tab.has_text(css(".reason"), "practice")
+    and tab.has_text(css(".other"), "Next on your path.")
+}
