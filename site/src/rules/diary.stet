@@ -29,7 +29,7 @@ pub type Diary {
   // Only writing or removing a supper can touch those that are there, so nothing else can take a
   // skill away.
   claim every method except [write, remove_supper] { @suppers.starts_with(old @suppers) }
-  // Nor can anything but writing bring forward a note that's been put behind another.
+  // Only writing can drop the record that one note is behind another.
   claim every method except [write] { @behind.starts_with(old @behind) }
   // Nothing gets in twice, so a correction or a removal is always of the one that he meant.
   claim every method {

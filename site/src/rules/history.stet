@@ -79,6 +79,8 @@ pub fn last_noted(suppers: [Supper], behind: [Behind], dish_id: Str, today: Date
     result == newest or any it in behind { it.id == newest.id }
   }
 
+  // A copy can leave thousands of ties, which needn't be searched for each note.
+  misdated = behind.filter(it => it.cause == :misdated)
   var standing = List<Int>()
   for at, supper in suppers {
     invariant every i: Int {
@@ -86,7 +88,7 @@ pub fn last_noted(suppers: [Supper], behind: [Behind], dish_id: Str, today: Date
     }
 
     if supper.dish_id != dish_id or supper.note.is_empty() { continue }
-    if not has_given_way(suppers, behind, at, today) { standing.push(at) }
+    if not has_given_way(suppers, misdated, at, today) { standing.push(at) }
   }
 
   proof some_note_stands(suppers, behind, dish_id, today)
@@ -114,15 +116,13 @@ fn has_given_way(suppers: [Supper], behind: [Behind], at: Int, today: Date) -> B
   claim result == gives_way(suppers, behind, at, today)
 
   supper = suppers[at]
-  if supper.day <= today and not behind.any(it => it.cause == :misdated and it.id == supper.id) {
-    return false
-  }
-
+  its_own = behind.filter(it => it.id == supper.id)
+  if supper.day <= today and its_own.is_empty() { return false }
   for to, other in suppers {
     if other.dish_id != supper.dish_id or other.note.is_empty() { continue }
     if (other.day, to) >= (supper.day, at) { continue }
     if at < to and other.day <= today < supper.day { return true }
-    if behind.has(Behind { id: supper.id, ahead_id: other.id, cause: :misdated }) { return true }
+    if its_own.has(Behind { id: supper.id, ahead_id: other.id, cause: :misdated }) { return true }
   }
 
   false
