@@ -1,13 +1,16 @@
 // Everything that's saved, and the ways in which it can change.
 import json { Json }
 import time { Date }
+import ../book/book
 import ./address { fits_in_address }
 import ./behind { Behind, overtaken_by, ties_between }
 import ./card { can_be_card, has_its_own_page, is_in_book }
 import ./history
+import ./plan { Planned, SupperCount, is_planned, is_sound_plan, next_dish }
 import ./progress
-import ./recipe { Recipe }
+import ./recipe { Recipe, find_recipe }
 import ./skill { Skill }
+import ./suggest { is_ready_for }
 import ./supper { Supper }
 
 // A suggestion that he picked for a day, in place of the page's first.
@@ -20,6 +23,7 @@ pub type Diary {
   pub missed_id: Text? = none,
   pub choice: Choice? = none,
   pub readonly behind: List<Behind> = [],
+  pub readonly plan: List<Planned> = [],
 }
   // However a card comes in, it has skills and an id that isn't the book's. This can't be said of
   // every Diary, since one that an earlier version saved with such a card must still be readable.
@@ -38,6 +42,20 @@ pub type Diary {
   claim every method {
     if has_each_card_once(old @cards) { has_each_card_once(@cards) }
   }
+  // The plan is up to seven different dishes.
+  claim every method {
+    if is_sound_plan(old @plan) { is_sound_plan(@plan) }
+  }
+  // He has bought the food, so nothing else takes a dish off the plan or moves it.
+  claim every method except [write, remove_card, swap, take_off] { @plan.starts_with(old @plan) }
+  // However a dish gets on the plan, it's within reach then.
+  claim every method {
+    every it in @plan {
+      (old @plan).has(it)
+        or has_ready(@cards, it.dish_id, @suppers)
+        or has_ready(book.recipes, it.dish_id, @suppers)
+    }
+  }
 
 pub Diary is Json
 
@@ -55,6 +73,12 @@ spec fn has_each_supper_once(suppers: [Supper]) -> Bool {
 spec fn has_each_card_once(cards: [Recipe]) -> Bool {
   every later in 0..cards.size {
     every earlier in 0..later { cards[earlier].dish.id != cards[later].dish.id }
+  }
+}
+
+spec fn has_ready(recipes: [Recipe], dish_id: Str, suppers: [Supper]) -> Bool {
+  any recipe in recipes {
+    recipe.dish.id == dish_id and is_ready_for(recipe.dish, suppers)
   }
 }
 
@@ -81,7 +105,20 @@ pub fn Diary.write(edit self, supper: Supper, today: Date) {
     }
   }
 
-  claim identical(self, Diary { ..old self, suppers: @suppers, choice: @choice, behind: @behind })
+  claim identical(self, Diary {
+    ..old self,
+    suppers: @suppers,
+    choice: @choice,
+    behind: @behind,
+    plan: @plan,
+  })
+
+  // A new supper takes its dish off the plan, unless it's from before the dish was planned.
+  claim if succeeds and is_new {
+    @plan == (old @plan).filter(it => it.dish_id != supper.dish_id or supper.day < it.day)
+  } else {
+    @plan == old @plan
+  }
 
   // The dish that he has just made is no longer his waiting choice. Any other choice is kept.
   spec is_just_made = is_new and supper.day == today
@@ -131,6 +168,7 @@ pub fn Diary.write(edit self, supper: Supper, today: Date) {
       @behind.append(overtaken_by(supper, @suppers, today))
       @behind.retain(it => it.id != supper.id)
       @suppers.push(supper)
+      @plan.retain(it => it.dish_id != supper.dish_id or supper.day < it.day)
       if supper.day == today and @choice?.dish_id == supper.dish_id { @choice = none }
     }
   }
@@ -169,8 +207,10 @@ pub fn Diary.remove_card(edit self, id: Str) {
   claim @cards == (old @cards).filter(card => card.dish.id != id)
   claim if old @missed_id == id { @missed_id is none } else { @missed_id == old @missed_id }
   claim @suppers == old @suppers and @choice == old @choice
+  claim @plan == (old @plan).filter(it => it.dish_id != id)
 
   @cards.retain(card => card.dish.id != id)
+  @plan.retain(it => it.dish_id != id)
   if @missed_id == id { @missed_id = none }
 }
 
@@ -212,7 +252,7 @@ pub fn Diary.bring_in(edit self, other: Diary, today: Date) {
   claim history.keeps_his_ahead(@suppers, @behind, (old @suppers).size)
 
   claim @missed_id == if old @missed_id is none { other.missed_id } else { old @missed_id }
-  claim @choice == old @choice
+  claim @choice == old @choice and @plan == old @plan
 
   his_count = @suppers.size
   var ids = Set.of(@suppers.map(supper => supper.id))
@@ -263,6 +303,65 @@ pub fn Diary.listed_cards(self) -> List<Recipe> {
   }
 
   @cards.filter(card => has_its_own_page(card.dish))
+}
+
+pub fn Diary.recipes(self) -> List<Recipe> { @listed_cards() + book.recipes }
+
+spec fn Diary.is_ready_to_plan(self, dish_id: Str) -> Bool {
+  find_recipe(@recipes(), dish_id) is some(found) and is_ready_for(found.dish, @suppers)
+}
+
+// Tops the plan up to `count` dishes, from the ids in `order`. Another tab may have changed the
+// diary since that order was worked out, so each dish is judged afresh.
+pub fn Diary.plan_suppers(edit self, count: SupperCount, order: [Text], today: Date) {
+  claim identical(self, Diary { ..old self, plan: @plan })
+  claim every it in @plan[(old @plan).size..] { it.day == today and order.has(it.dish_id) }
+
+  // It stops at `count`, and short of that only if the dishes have run out.
+  claim @plan.size <= max(count, (old @plan).size)
+  claim @plan.size >= count
+    or every id in order { is_planned(@plan, id) or not @is_ready_to_plan(id) }
+
+  recipes = @recipes()
+  shown = progress.shown_skills(@suppers)
+  offered = order
+    .filter_map(id => find_recipe(recipes, id)?.dish)
+    .filter(dish => dish.can_be_offered(shown))
+  while @plan.size < count {
+    follows_a_new_skill = @plan.last() is some(last)
+      and find_recipe(recipes, last.dish_id) is some(before)
+      and not before.dish.new_skills(shown).is_empty()
+    dish = next_dish(@plan, offered, shown, follows_a_new_skill) else return
+    @plan.push(Planned { dish_id: dish.id, day: today })
+  }
+}
+
+// Puts another dish in a planned one's place, if it's unplanned and within reach.
+pub fn Diary.swap(edit self, planned_id: Str, dish_id: Str, today: Date) {
+  claim identical(self, Diary { ..old self, plan: @plan })
+  claim if is_planned(old @plan, planned_id)
+      and not is_planned(old @plan, dish_id)
+      and @is_ready_to_plan(dish_id) {
+    any at in 0..(old @plan).size {
+      (old @plan)[at].dish_id == planned_id
+        and is_replaced_at(old @plan, @plan, at, Planned { dish_id, day: today })
+    }
+  } else {
+    @plan == old @plan
+  }
+
+  at = @plan.find_where(it => it.dish_id == planned_id) else return
+  wanted = find_recipe(@recipes(), dish_id) else return
+  if is_planned(@plan, dish_id) { return }
+  if not wanted.dish.can_be_offered(progress.shown_skills(@suppers)) { return }
+  @plan[at] = Planned { dish_id, day: today }
+}
+
+pub fn Diary.take_off(edit self, dish_id: Str) {
+  claim @plan == (old @plan).filter(it => it.dish_id != dish_id)
+  claim identical(self, Diary { ..old self, plan: @plan })
+
+  @plan.retain(it => it.dish_id != dish_id)
 }
 
 // A choice stands until he cooks on its day or later, since he may have shopped for it. If he makes

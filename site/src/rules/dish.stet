@@ -23,6 +23,11 @@ pub fn Dish.is_within_reach(self, known: [Skill]) -> Bool {
   @skills.all(skill => skill == first_new or known.has(skill))
 }
 
+// Nothing is known of how hard a dish with no skills is, so it's never suggested or planned.
+pub fn Dish.can_be_offered(self, known: [Skill]) -> Bool {
+  not @skills.is_empty() and @is_within_reach(known)
+}
+
 test "a dish is within reach when one skill is new, and not when two are" {
   stew = Dish { id: "stew", name: "Stew", skills: [:braising, :chopping, :browning] }
   expect stew.new_skills([:browning]) == [:chopping, :braising]

@@ -45,3 +45,7 @@ pub data Recipe is Json {
   ingredients: List<Text> = [],
   method: List<Text> = [],
 }
+
+pub fn find_recipe(recipes: [Recipe], dish_id: Str) -> Recipe? {
+  recipes.first_where(recipe => recipe.dish.id == dish_id)
+}

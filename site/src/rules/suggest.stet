@@ -21,7 +21,7 @@ pub type Suggestion {
 }
 
 // Nothing is known of how hard a dish with no skills is, so he's never taken to be ready for one.
-spec fn is_ready_for(dish: Dish, suppers: [Supper]) -> Bool {
+pub spec fn is_ready_for(dish: Dish, suppers: [Supper]) -> Bool {
   dish.skills.size >= 1 and every a in dish.skills {
     every b in dish.skills {
       a == b or progress.has_shown(suppers, a) or progress.has_shown(suppers, b)
@@ -71,7 +71,7 @@ pub fn suggest(
   outlook = Outlook(suppers, today, heading)
   var found = List<Suggestion>()
   for dish in dishes {
-    if dish.skills.is_empty() or not dish.is_within_reach(shown) { continue }
+    if not dish.can_be_offered(shown) { continue }
     last_time = history.last_time(suppers, dish.id, today)
     found.push(Suggestion {
       dish,

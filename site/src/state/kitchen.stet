@@ -3,7 +3,6 @@
 import browser
 import json
 import storage
-import ../book/book
 import ../book/sample
 import ../rules/correction
 import ../rules/diary { Choice, Diary }
@@ -11,7 +10,7 @@ import ../rules/history
 import ../rules/path { Stop }
 import ../rules/progress
 import ../rules/reason { Heading }
-import ../rules/recipe { Picture, Recipe }
+import ../rules/recipe { Picture, Recipe, find_recipe }
 import ../rules/suggest
 import ../rules/supper { Supper }
 import ./calendar
@@ -38,7 +37,7 @@ pub live current = @sample_diary else @store.value
 pub live suppers = @current.suppers
 pub live shown = progress.shown_skills(@suppers)
 pub live cards = @current.listed_cards()
-pub live recipes = @cards + book.recipes
+pub live recipes = @current.recipes()
 pub live dishes = @recipes.map(recipe => recipe.dish)
 pub live next_day = history.next_supper_day(@suppers, calendar.today)
 
@@ -77,9 +76,7 @@ fn heading() -> Heading? {
   Heading { goal_id: (try @goal).id, next_id: (try @stops.first()).dish.id }
 }
 
-pub fn recipe_for(dish_id: Str) -> Recipe? {
-  @recipes.first_where(recipe => recipe.dish.id == dish_id)
-}
+pub fn recipe_for(dish_id: Str) -> Recipe? { find_recipe(@recipes, dish_id) }
 
 // This is none for a dish from the book, which can't be changed.
 pub fn card_for(dish_id: Str) -> Recipe? { @cards.first_where(card => card.dish.id == dish_id) }
