@@ -11,6 +11,7 @@ import ./screens/recipe_screen
 import ./screens/skills
 import ./screens/supper_form
 import ./screens/today
+import ./screens/week
 import ./state/kitchen
 
 // No screen removes a supper or a card without asking him first.

@@ -307,6 +307,11 @@ pub fn Diary.listed_cards(self) -> List<Recipe> {
 
 pub fn Diary.recipes(self) -> List<Recipe> { @listed_cards() + book.recipes }
 
+pub fn Diary.planned_recipes(self) -> List<Recipe> {
+  recipes = @recipes()
+  @plan.filter_map(it => find_recipe(recipes, it.dish_id))
+}
+
 spec fn Diary.is_ready_to_plan(self, dish_id: Str) -> Bool {
   find_recipe(@recipes(), dish_id) is some(found) and is_ready_for(found.dish, @suppers)
 }

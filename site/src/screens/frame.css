@@ -4,7 +4,7 @@
 .sample { margin-bottom: 1.75rem; padding: 0.6rem 1rem; border: 2px dashed var(--primary-text); border-radius: var(--radius) }
 .sample p { flex: 1 1 16rem }
 
-/* On a tablet the name and the five links only just share a line. */
+/* On a tablet the name and the six links only just share a line. */
 @media (width < 64rem) {
   .brand { font-size: 1.2rem }
   nav a { padding-inline: 0.45rem; column-gap: 0.3rem; font-size: 0.95rem }

@@ -14,6 +14,9 @@ pub view Frame(children: view()) {
         <a href="/" aria-current={if is_under("") { "page" }}>
           <Icon name={icons.utensils}/>"Today"
         </a>
+        <a href="/week" aria-current={if is_under("week") { "page" }}>
+          <Icon name={icons.shopping_basket}/>"Week"
+        </a>
         <a href="/path" aria-current={if is_under("path") { "page" }}>
           <Icon name={icons.footprints}/>"Path"
         </a>

@@ -52,6 +52,25 @@ pub fn add_card(tab: BrowserTab, name: Str, method: Str) {
   tab.click("Save the card")
 }
 
+// He misses shepherd's pie, and has shown boiling and frying.
+pub fn open_usual_diary() -> BrowserTab {
+  suppers = [cooked(20, "boiled-eggs", note: "Ten minutes is right"), cooked(21, "fried-egg")]
+  open_diary("/", suppers, missed_id: "shepherds-pie")
+}
+
+// Leaves the tab on Week.
+pub fn plan_suppers(tab: BrowserTab, count: Int) {
+  tab.click("Week")
+  tab.type("How many suppers?", "{count}")
+  tab.click("Plan my suppers")
+}
+
+pub fn open_plan_of(count: Int) -> BrowserTab {
+  tab = open_usual_diary()
+  plan_suppers(tab, count)
+  tab
+}
+
 // Returns the report.
 pub fn choose_copy(tab: BrowserTab, contents: [u8]) -> Text {
   tab.visit("/diary")

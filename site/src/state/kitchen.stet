@@ -8,6 +8,8 @@ import ../rules/correction
 import ../rules/diary { Choice, Diary }
 import ../rules/history
 import ../rules/path { Stop }
+import ../rules/place
+import ../rules/plan { SupperCount }
 import ../rules/progress
 import ../rules/reason { Heading }
 import ../rules/recipe { Picture, Recipe, find_recipe }
@@ -65,6 +67,8 @@ pub live suggestions = suggest.suggest(
   chosen: @current.chosen_id(calendar.today),
   behind: @current.behind,
 )
+
+pub live places = place.places(@current, calendar.today)
 
 // `router.ask_before_leaving` would also ask at each move between screens, which loses nothing.
 task keep_unsaved_changes {
@@ -135,6 +139,13 @@ pub fn bring_in(other: Diary) {
   today = calendar.today
   change(it => it.bring_in(other, today))
 }
+
+pub fn plan_suppers(count: SupperCount) {
+  (order, today) = (@suggestions.map(it => it.dish.id), calendar.today)
+  change(it => it.plan_suppers(count, order, today))
+}
+
+pub fn take_off(dish_id: Str) { change(it => it.take_off(dish_id)) }
 
 fn set_aside_keys() -> List<Text> {
   keys = Storage.keys(:unsent).filter(key => key.starts_with(set_aside_key))

@@ -1,0 +1,5 @@
+.planner { display: flex; flex-flow: row wrap; align-items: end; gap: 0.75rem 1rem; max-width: none }
+.report { align-content: center; font-weight: 600 }
+.report:not(:empty) { min-height: 3rem }
+.plan { margin: 0; padding: 0 }
+[tabindex="-1"] { outline: none }
