@@ -32,6 +32,7 @@ view BestSuggestion(suggestion: Suggestion) {
       </p>
       <h2>{suggestion.dish.name}</h2>
       <p class="muted">{kitchen.recipe_for(id)?.takes else ""}</p>
+      <PlanMark suggestion={suggestion}/>
     </div>
     <p class="reason">{explain(suggestion)}</p>
     if suggestion.new_skill is some(skill) {
@@ -51,6 +52,7 @@ view OtherSuggestion(suggestion: Suggestion) {
     <DishPicture picture={kitchen.picture_for(suggestion.dish.id)}/>
     <div class="stack">
       <h3>{suggestion.dish.name}</h3>
+      <PlanMark suggestion={suggestion}/>
       <p class="muted">
         if suggestion.reason == :on_the_path { "Next on your path. " }
         if suggestion.new_skill is some(skill) {
@@ -68,6 +70,10 @@ view OtherSuggestion(suggestion: Suggestion) {
       </button>
     </div>
   </li>
+}
+
+view PlanMark(suggestion: Suggestion) {
+  if suggestion.is_planned { <span class="badge primary on-plan">"On your plan"</span> }
 }
 
 action choose(dish_id: Text) {

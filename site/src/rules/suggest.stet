@@ -17,6 +17,7 @@ pub type Suggestion {
   pub readonly reason: Reason,
   pub readonly new_skill: Skill?,
   pub readonly last_noted: Supper?,
+  pub readonly is_planned: Bool,
   last_made: Date?,
 }
 
@@ -29,7 +30,8 @@ pub spec fn is_ready_for(dish: Dish, suppers: [Supper]) -> Bool {
   }
 }
 
-// Returns every dish that's within reach, best first. If he has `chosen` one of them, it leads.
+// Returns every dish that's within reach, best first. If he has `chosen` one of them, it leads,
+// and then come those that he has `planned`.
 pub fn suggest(
   dishes: [Dish],
   suppers: [Supper],
@@ -37,6 +39,7 @@ pub fn suggest(
   heading: Heading? = none,
   chosen: Text? = none,
   behind: [Behind] = [],
+  planned: [Text] = [],
 ) -> List<Suggestion> {
   // A suggested dish needs at most one skill that he hasn't shown, and he's told which.
   claim every suggestion in result {
@@ -64,6 +67,16 @@ pub fn suggest(
     result.first() is some(best) and best.dish.id == chosen
   }
 
+  // Planned dishes are marked, and only his choice or one that's planned earlier comes before one.
+  claim every suggestion in result { suggestion.is_planned == planned.has(suggestion.dish.id) }
+  claim every later in 0..result.size {
+    every earlier in 0..later {
+      if planned.find(result[later].dish.id) is some(place) and result[earlier].dish.id != chosen {
+        planned.find(result[earlier].dish.id) is some(ahead) and ahead <= place
+      }
+    }
+  }
+
   // However badly things have gone, he's offered something, as long as there's a one-skill dish.
   claim if any dish in dishes { dish.skills.size == 1 } { not result.is_empty() }
 
@@ -78,12 +91,17 @@ pub fn suggest(
       reason: outlook.reason_for(dish, last_time),
       new_skill: dish.new_skills(shown).first(),
       last_noted: history.last_noted(suppers, behind, dish.id, today),
+      is_planned: planned.has(dish.id),
       last_made: last_time?.day,
     })
   }
 
   day = history.next_supper_day(suppers, today)
-  best_first(found, outlook, day).sorted_by(suggestion => suggestion.dish.id != chosen)
+  best_first(found, outlook, day).sorted_by(it => place_in_line(it.dish.id, chosen, planned))
+}
+
+fn place_in_line(dish_id: Str, chosen: Text?, planned: [Text]) -> Int {
+  if dish_id == chosen { -1 } else { planned.find(dish_id) else planned.size }
 }
 
 // The reasons take turns, so that the first few suggestions are a real choice. Within one reason,

@@ -76,6 +76,16 @@ test "his choice leads even if he has just made it, and the rest keep their orde
     == [eggs, salad, pasta, toast, mash]
 }
 
+test "planned dishes lead even after a bad night or in their rest, and the others keep their order" {
+  suppers = [made(1, eggs), made(5, mash, outcome: :badly)]
+  planned: List<Text> = ["mash", "pie", "toast"]
+  expect suggest(menu, suppers, february(6)).map(it => it.dish) == [eggs, salad, pasta, toast, mash]
+  expect suggest(menu, suppers, february(6), planned: planned).map(it => it.dish)
+    == [mash, toast, eggs, salad, pasta]
+  expect suggest(menu, suppers, february(6), chosen: "pasta", planned: planned).map(it => it.dish)
+    == [pasta, mash, toast, eggs, salad]
+}
+
 test "a supper from after today that shows nothing new leaves the suggestions as they were" (
   past: List<(u8, Outcome, u8)>,
   at: u8,

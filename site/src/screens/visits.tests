@@ -71,6 +71,14 @@ pub fn open_plan_of(count: Int) -> BrowserTab {
   tab
 }
 
+// This takes boiling away from the usual diary, and leaves the tab on Week.
+pub fn remove_first_supper(tab: BrowserTab) {
+  tab.click("Diary")
+  tab.click("Remove Boiled eggs and toast on Feb 20, 2027")
+  tab.click("Remove it")
+  tab.click("Week")
+}
+
 // Returns the report.
 pub fn choose_copy(tab: BrowserTab, contents: [u8]) -> Text {
   tab.visit("/diary")

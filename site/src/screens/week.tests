@@ -1,5 +1,8 @@
-import test_tabs { BrowserTab, css, open_tab }
-import ./visits { open_plan_of, plan_suppers, saved, write_down }
+import test_tabs { BrowserTab, css, open_tab, wait }
+import ./visits {
+  fill_in_supper, remove_first_supper, open_plan_of, open_usual_diary, plan_suppers, saved,
+  write_down,
+}
 
 with test_tabs
 
@@ -12,6 +15,13 @@ const eggs = "Boiled eggs and toast"
 const salmon = "Baked salmon and new potatoes"
 
 fn planned(tab: BrowserTab) -> List<Text> { tab.texts(css(".planned h3")) }
+
+fn suggested(tab: BrowserTab) -> List<Text> {
+  tab.click("Today")
+  tab.texts(css(".best h2, .other h3, .on-plan"))
+}
+
+fn marked(names: [Text]) -> List<Text> { names.flat_map(name => [name, "On your plan"]) }
 
 test "he plans four suppers, and tops them up to seven" {
   tab = open_plan_of(4)
@@ -56,10 +66,7 @@ test "with an empty diary the dishes run out, and planning changes no skill" {
 
 test "a dish that's put out of reach keeps its place, until it's within reach again" {
   tab = open_plan_of(7)
-  tab.click("Diary")
-  tab.click("Remove {eggs} on Feb 20, 2027")
-  tab.click("Remove it")
-  tab.click("Week")
+  remove_first_supper(tab)
   expect planned(tab) == [salad, spaghetti, potato, sandwich, mash, eggs, salmon]
   expect tab.texts(css(".is-waiting :is(h3, .news, strong)")) == [
     mash,
@@ -76,6 +83,49 @@ test "a dish that's put out of reach keeps its place, until it's within reach ag
   tab.click("Week")
   expect planned(tab) == [salad, potato, sandwich, mash, eggs, salmon]
   expect not tab.is_visible("Not yet")
+}
+
+test "Today offers the planned dishes first, in their order" {
+  tab = open_usual_diary()
+  expect suggested(tab) == [salad, potato, spaghetti]
+  plan_suppers(tab, 2)
+  expect suggested(tab) == marked([salad, spaghetti]) + [potato]
+  plan_suppers(tab, 4)
+  expect suggested(tab) == marked([salad, spaghetti, potato])
+}
+
+test "the plan outlasts a late supper, a bad night and the days, and only his choice comes first" {
+  tab = open_plan_of(4)
+  tab.visit("/supper")
+  tab.type("Which day was it?", "2027-02-28")
+  fill_in_supper(tab, spaghetti, "Went well")
+  write_down(tab, salad, "Went wrong")
+  expect suggested(tab) == marked([spaghetti, potato, sandwich])
+
+  tab.close()
+  wait(96h)
+  later = open_tab("/")
+  expect later.has_text(css("hgroup"), "March 5")
+  expect suggested(later) == marked([spaghetti, potato, sandwich])
+  later.click("Make this instead: {sandwich}")
+  expect suggested(later) == marked([sandwich, spaghetti, potato])
+  later.click("Week")
+  expect planned(later) == [spaghetti, potato, sandwich]
+}
+
+test "a dish that's waiting is off Today" {
+  tab = open_plan_of(7)
+  for name in [salad, spaghetti, potato] { tab.click("Take off {name}") }
+  expect suggested(tab) == marked([sandwich, mash, eggs])
+  remove_first_supper(tab)
+  expect suggested(tab) == marked([sandwich, eggs]) + [spaghetti]
+}
+
+test "the dish that he has chosen is the first to be planned" {
+  tab = open_usual_diary()
+  tab.click("Make this instead: {potato}")
+  plan_suppers(tab, 3)
+  expect planned(tab) == [potato, spaghetti, salad]
 }
 
 test "the sample can be planned, and saves nothing" {

@@ -66,6 +66,7 @@ pub live suggestions = suggest.suggest(
   heading: heading(),
   chosen: @current.chosen_id(calendar.today),
   behind: @current.behind,
+  planned: @current.plan.map(it => it.dish_id),
 )
 
 pub live places = place.places(@current, calendar.today)
