@@ -71,6 +71,11 @@ pub fn open_plan_of(count: Int) -> BrowserTab {
   tab
 }
 
+pub fn swap(tab: BrowserTab, planned_name: Str, dish_name: Str) {
+  tab.click("Swap {planned_name}")
+  tab.click("Swap for {dish_name}")
+}
+
 // This takes boiling away from the usual diary, and leaves the tab on Week.
 pub fn remove_first_supper(tab: BrowserTab) {
   tab.click("Diary")

@@ -1,6 +1,6 @@
 import test_tabs { BrowserTab, css, open_tab, wait }
 import ./visits {
-  fill_in_supper, remove_first_supper, open_plan_of, open_usual_diary, plan_suppers, saved,
+  fill_in_supper, remove_first_supper, open_plan_of, open_usual_diary, plan_suppers, saved, swap,
   write_down,
 }
 
@@ -126,6 +126,29 @@ test "the dish that he has chosen is the first to be planned" {
   tab.click("Make this instead: {potato}")
   plan_suppers(tab, 3)
   expect planned(tab) == [potato, spaghetti, salad]
+}
+
+test "Swap offers each unplanned dish that's within reach, with its note, and keeps the place" {
+  tab = open_plan_of(4)
+  tab.click("Swap {spaghetti}")
+  expect tab.texts(css(".swaps strong")).sorted() == [
+    salmon, eggs, "Buttery rice with peas", "Cheese omelet", "Corned beef hash",
+    "Fried egg on toast", mash, "Macaroni and cheese", "Pancakes for supper", "Sausages and beans",
+  ]
+  expect tab.texts(css(".swaps blockquote")) == ["Ten minutes is right"]
+  tab.click("Cancel")
+  expect planned(tab) == [salad, spaghetti, potato, sandwich]
+
+  swap(tab, spaghetti, eggs)
+  expect planned(tab) == [salad, eggs, potato, sandwich] and tab.count(css(".swaps")) == 0
+}
+
+test "Swap says so when there's nothing to swap for" {
+  tab = open_tab("/")
+  plan_suppers(tab, 6)
+  expect not tab.is_visible("There are no more dishes within reach yet.")
+  tab.click("Swap {eggs}")
+  expect tab.is_visible("There are no more dishes within reach yet.")
 }
 
 test "the sample can be planned, and saves nothing" {

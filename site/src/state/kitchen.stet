@@ -146,6 +146,11 @@ pub fn plan_suppers(count: SupperCount) {
   change(it => it.plan_suppers(count, order, today))
 }
 
+pub fn swap(planned_id: Str, dish_id: Str) {
+  today = calendar.today
+  change(it => it.swap(planned_id, dish_id, today))
+}
+
 pub fn take_off(dish_id: Str) { change(it => it.take_off(dish_id)) }
 
 fn set_aside_keys() -> List<Text> {
