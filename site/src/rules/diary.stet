@@ -6,6 +6,7 @@ import ./address { fits_in_address }
 import ./behind { Behind, overtaken_by, ties_between }
 import ./card { can_be_card, has_its_own_page, is_in_book }
 import ./history
+import ./need { Need, needs_of }
 import ./plan { Planned, SupperCount, is_planned, is_sound_plan, next_dish }
 import ./progress
 import ./recipe { Recipe, find_recipe }
@@ -310,6 +311,18 @@ pub fn Diary.recipes(self) -> List<Recipe> { @listed_cards() + book.recipes }
 pub fn Diary.planned_recipes(self) -> List<Recipe> {
   recipes = @recipes()
   @plan.filter_map(it => find_recipe(recipes, it.dish_id))
+}
+
+pub fn Diary.recipes_to_shop_for(self) -> List<Recipe> {
+  shown = progress.shown_skills(@suppers)
+  @planned_recipes().filter(recipe => recipe.dish.can_be_offered(shown))
+}
+
+// A planned dish that's within reach has this need.
+pub spec fn Diary.is_to_buy(self, need: Need) -> Bool {
+  any recipe in @planned_recipes() {
+    is_ready_for(recipe.dish, @suppers) and needs_of(recipe).has(need)
+  }
 }
 
 spec fn Diary.is_ready_to_plan(self, dish_id: Str) -> Bool {

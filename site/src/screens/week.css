@@ -3,3 +3,9 @@
 .report:not(:empty) { min-height: 3rem }
 .plan { margin: 0; padding: 0 }
 [tabindex="-1"] { outline: none }
+
+.week { display: grid; grid-template-columns: 1fr 1fr; align-items: start; gap: 2rem }
+
+@media (width < 52rem) {
+  .week { grid-template-columns: 1fr }
+}

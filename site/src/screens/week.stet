@@ -1,5 +1,6 @@
-// The plan for his next few suppers.
+// The plan for his next few suppers, and the shopping for them.
 import ../parts/planned_dish { PlannedDish }
+import ../parts/shopping_list { ShoppingList }
 import ../rules/plan { SupperCount, fewest_suppers, most_suppers }
 import ../state/kitchen
 import ./frame { Frame }
@@ -13,15 +14,19 @@ view Week() at "/week" in Frame {
     </hgroup>
   </header>
   <Planner/>
-  <div class="stack" tabindex="-1">
-    <h2>"The plan"</h2>
-    if kitchen.places.is_empty() {
-      <p class="sheet empty">"Nothing is planned yet."</p>
-    }
-    <ol class="stack plan">
-      for place in kitchen.places key place.recipe.dish.id { <PlannedDish place={place}/> }
-    </ol>
-  </div>
+  if kitchen.places.is_empty() {
+    <p class="sheet empty">"Nothing is planned yet."</p>
+  } else {
+    <div class="week">
+      <div class="stack" tabindex="-1">
+        <h2>"The plan"</h2>
+        <ol class="stack plan">
+          for place in kitchen.places key place.recipe.dish.id { <PlannedDish place={place}/> }
+        </ol>
+      </div>
+      <ShoppingList/>
+    </div>
+  }
 }
 
 view Planner() {

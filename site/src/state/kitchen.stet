@@ -13,6 +13,7 @@ import ../rules/plan { SupperCount }
 import ../rules/progress
 import ../rules/reason { Heading }
 import ../rules/recipe { Picture, Recipe, find_recipe }
+import ../rules/shopping
 import ../rules/suggest
 import ../rules/supper { Supper }
 import ./calendar
@@ -70,6 +71,7 @@ pub live suggestions = suggest.suggest(
 )
 
 pub live places = place.places(@current, calendar.today)
+pub live shopping_list = shopping.list_for(@current)
 
 // `router.ask_before_leaving` would also ask at each move between screens, which loses nothing.
 task keep_unsaved_changes {

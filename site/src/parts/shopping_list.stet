@@ -1,0 +1,45 @@
+// The one shopping list for the plan.
+import ../rules/need { Need }
+import ../rules/shopping { Group, Row }
+import ../state/kitchen
+
+pub view ShoppingList() {
+  <div class="sheet stack shopping">
+    <h2>"Shopping list"</h2>
+    if kitchen.shopping_list.is_empty() {
+      <p class="muted">"There's nothing to buy until a planned dish is within reach."</p>
+    }
+    for group in kitchen.shopping_list key group.heading { <ListGroup group={group}/> }
+  </div>
+}
+
+view ListGroup(group: Group) {
+  <div class="group">
+    <h3>
+      match group.heading {
+        :aisle(aisle) => "{aisle.label}"
+        :card(dish) => "{dish.name}"
+      }
+    </h3>
+    if group.rows.is_empty() { <p>"No ingredients are written down. Look at the card."</p> }
+    <ul>
+      for row in group.rows key row.item { <ListRow row={row}/> }
+    </ul>
+  </div>
+}
+
+view ListRow(row: Row) {
+  <li>
+    <span class="item">
+      <strong>{row.item.label()}</strong>
+      if row.item is :thing(_) {
+        for need in row.needs key need.dish_id { <small>{describe(need)}</small> }
+      }
+    </span>
+  </li>
+}
+
+fn describe(need: Need) -> Text {
+  name = kitchen.recipe_for(need.dish_id)?.dish.name else ""
+  if need.amount.is_empty() { name } else { "{name} ({need.amount})" }
+}
