@@ -38,6 +38,11 @@ claim before kitchen.put_in_place(was, now) {
   }
 }
 
+// No tick outlasts the need that it was made for, to hide one that comes later.
+claim before kitchen.put_in_place(_, now) {
+  every need in now.ticks { now.is_on_plan(need) }
+}
+
 // A damaged diary goes only after a yes too, and nothing else can write to the browser's storage.
 claim before kitchen.forget_damaged(_) { dialog.confirm returned true }
 claim never uses Storage.set except [kitchen.change, kitchen.forget_damaged, Storage.set_file]

@@ -29,13 +29,16 @@ view ListGroup(group: Group) {
 }
 
 view ListRow(row: Row) {
-  <li>
-    <span class="item">
-      <strong>{row.item.label()}</strong>
-      if row.item is :thing(_) {
-        for need in row.needs key need.dish_id { <small>{describe(need)}</small> }
-      }
-    </span>
+  <li class.is-ticked={row.is_ticked}>
+    <label>
+      <input type="checkbox" checked={row.is_ticked} on.change={kitchen.set_ticked(row, checked)}/>
+      <span class="item">
+        <strong>{row.item.label()}</strong>
+        if row.item is :thing(_) {
+          for need in row.needs key need.dish_id { <small>{describe(need)}</small> }
+        }
+      </span>
+    </label>
   </li>
 }
 

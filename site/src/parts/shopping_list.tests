@@ -1,14 +1,26 @@
-import test_tabs { BrowserTab, css, role }
-import ../screens/visits { open_plan_of, remove_first_supper, swap, write_down }
+import json
+import test_tabs { BrowserTab, css, open_tab, role }
+import ../screens/visits {
+  choose_copy, open_plan_of, plan_suppers, remove_first_supper, saved, swap, write_down,
+}
 
 with test_tabs
 
 const salad = "Ham and cheese salad"
 const spaghetti = "Buttered spaghetti"
+const eggs = "Boiled eggs and toast"
 const potato = "Baked potato with cheese"
 const sandwich = "Grilled cheese sandwich"
 
 fn listed(tab: BrowserTab) -> List<Text> { tab.texts(css(".group h3, .item strong, .group p")) }
+
+fn ticked(tab: BrowserTab) -> List<Text> { tab.texts(css("input:checked + .item strong")) }
+
+fn tap(tab: BrowserTab, thing: Str) { tab.click(css(".item strong", text: thing)) }
+
+fn tap_card_line(tab: BrowserTab, number: Int) {
+  tab.click(css(".group:last-child li:nth-child({number}) input"))
+}
 
 // This takes the sandwich's place.
 fn plan_ruths_eggs(tab: BrowserTab, lines: Str) {
@@ -87,4 +99,109 @@ test "a card's lines come last, as they're written, and leave with the card" {
   tab.click("Week")
   expect tab.texts(css(".planned h3")) == [salad, spaghetti, potato]
   expect listed(tab).last() == "Spaghetti"
+}
+
+test "a tick is saved, stays when a dish leaves, and clears for good when another need appears" {
+  tab = open_plan_of(4)
+  unticked = listed(tab)
+  for thing in ["Butter", "Lettuce", "Ham", "Ham"] { tap(tab, thing) }
+  tab.reload()
+  expect ticked(tab) == ["Lettuce", "Butter"] and listed(tab) == unticked
+
+  tab.click("Take off {spaghetti}")
+  expect ticked(tab) == ["Lettuce", "Butter"] and not listed(tab).has("Spaghetti")
+  swap(tab, sandwich, eggs)
+  expect tab.texts(css(".planned h3")) == [salad, potato, eggs]
+  expect ticked(tab) == ["Lettuce"] and listed(tab).has("Eggs")
+  tab.click("Take off {eggs}")
+  expect ticked(tab) == ["Lettuce"]
+}
+
+test "a dish that's planned again has to be shopped for again, in the sample too" {
+  tab = open_tab("/")
+  if each(false, true) { tab.click("Look around a sample diary") }
+  plan_suppers(tab, 2)
+  tap(tab, "Butter")
+  expect ticked(tab) == ["Butter"]
+  for name in tab.texts(css(".planned h3")) { tab.click("Take off {name}") }
+  plan_suppers(tab, 2)
+  expect listed(tab).has("Butter") and ticked(tab).is_empty()
+}
+
+test "a tick waits with its dish, but one that's made meanwhile doesn't cover that dish" {
+  tab = open_plan_of(7)
+  before = json.encode(saved(tab))
+  tap(tab, "Peas")
+  remove_first_supper(tab)
+  tap(tab, "Butter")
+  expect ticked(tab) == ["Butter"]
+  if each(false, true) {
+    write_down(tab, spaghetti, "Went well")
+  } else {
+    _ = choose_copy(tab, before)
+  }
+
+  tab.click("Week")
+  expect ticked(tab) == ["Peas"]
+}
+
+test "a card's line is ticked by itself, and keeps its tick until its words change" {
+  tab = open_plan_of(4)
+  plan_ruths_eggs(tab, "2 eggs\nButter")
+  for number in [1, 2] { tap_card_line(tab, number) }
+  expect ticked(tab) == ["2 eggs", "Butter"]
+  rewrite_ruths_eggs(tab, "3 eggs\nButter")
+  expect listed(tab).ends_with(["3 eggs", "Butter"]) and ticked(tab) == ["Butter"]
+  rewrite_ruths_eggs(tab, "Chives\n2 eggs\nButter")
+  expect ticked(tab) == ["Butter"]
+
+  // Nobody can say which of these is the one that he ticked.
+  rewrite_ruths_eggs(tab, "Butter\n2 eggs\nButter")
+  expect ticked(tab).is_empty()
+  tap_card_line(tab, 3)
+  expect ticked(tab) == ["Butter"]
+}
+
+test "a copy neither adds to the plan and its ticks nor takes from them" {
+  tab = open_plan_of(4)
+  tap(tab, "Butter")
+  his = saved(tab)
+  other = open_tab("/", browser: "tablet")
+  plan_suppers(other, 6)
+  tap(other, "Eggs")
+  _ = choose_copy(tab, json.encode(saved(other)))
+  expect saved(tab) == his
+
+  empty = open_tab("/", browser: "phone")
+  expect choose_copy(empty, json.encode(his)) == "Added 2 suppers and 0 cards."
+  expect saved(empty).plan.is_empty() and saved(empty).ticks.is_empty()
+}
+
+test "he's warned if a tick couldn't be saved" {
+  tab = open_plan_of(4)
+  tab.set_storage_full(true)
+  tap(tab, "Lettuce")
+  expect tab.has_text(role(:alert), "couldn't save your last change") and ticked(tab) == ["Lettuce"]
+}
+
+test "a tick doesn't cover a dish that another tab has planned unseen" {
+  tab = open_plan_of(4)
+  var elsewhere = saved(tab)
+  elsewhere.plan_suppers(5, ["omelet"], elsewhere.plan[0].day)
+  tab.store(:unsent, "diary", json.encode(elsewhere), is_heard: false)
+  tap(tab, "Butter")
+  expect tab.count(css(".planned")) == 5 and ticked(tab).is_empty()
+  tap(tab, "Butter")
+  expect ticked(tab) == ["Butter"]
+}
+
+test "two tabs can tick and plan by turns, and each sees it all" {
+  (one, other) = (open_plan_of(4), open_tab("/week"))
+  tap(one, "Butter")
+  tap(other, "Lettuce")
+  one.click("Take off {potato}")
+  tap(other, "Ham")
+  for tab in [one, other] {
+    expect ticked(tab) == ["Lettuce", "Ham", "Butter"] and tab.count(css(".planned")) == 3
+  }
 }

@@ -6,7 +6,7 @@ import ./address { fits_in_address }
 import ./behind { Behind, overtaken_by, ties_between }
 import ./card { can_be_card, has_its_own_page, is_in_book }
 import ./history
-import ./need { Need, needs_of }
+import ./need { Item, Need, needs_of }
 import ./plan { Planned, SupperCount, is_planned, is_sound_plan, next_dish }
 import ./progress
 import ./recipe { Recipe, find_recipe }
@@ -25,6 +25,8 @@ pub type Diary {
   pub choice: Choice? = none,
   pub readonly behind: List<Behind> = [],
   pub readonly plan: List<Planned> = [],
+  // The needs that his ticks cover.
+  pub readonly ticks: List<Need> = [],
 }
   // However a card comes in, it has skills and an id that isn't the book's. This can't be said of
   // every Diary, since one that an earlier version saved with such a card must still be readable.
@@ -57,6 +59,11 @@ pub type Diary {
         or has_ready(book.recipes, it.dish_id, @suppers)
     }
   }
+  // Only he can tick something, and a tick goes only when he unticks it or it's spent.
+  claim every method except [tick] {
+    every need in @ticks { (old @ticks).has(need) }
+  }
+  claim every method except [tick, untick, clear_spent_ticks] { @ticks == old @ticks }
 
 pub Diary is Json
 
@@ -380,6 +387,49 @@ pub fn Diary.take_off(edit self, dish_id: Str) {
   claim identical(self, Diary { ..old self, plan: @plan })
 
   @plan.retain(it => it.dish_id != dish_id)
+}
+
+// The tick covers just the needs that he was `shown`, whatever another tab has planned since.
+pub fn Diary.tick(edit self, item: Item, shown: [Need]) {
+  claim every need: Need {
+    @ticks.has(need) == (shown.has(need) or (need.item != item and (old @ticks).has(need)))
+  }
+
+  claim identical(self, Diary { ..old self, ticks: @ticks })
+
+  @untick(item)
+  @ticks.extend(shown)
+}
+
+pub fn Diary.untick(edit self, item: Item) {
+  claim @ticks == (old @ticks).filter(need => need.item != item)
+  claim identical(self, Diary { ..old self, ticks: @ticks })
+
+  @ticks.retain(need => need.item != item)
+}
+
+// A planned dish has this need, though the dish may be waiting.
+pub spec fn Diary.is_on_plan(self, need: Need) -> Bool {
+  any recipe in @planned_recipes() { needs_of(recipe).has(need) }
+}
+
+// This follows every change. It forgets the needs that have left the plan, so that one that comes
+// back is a new need, and clears for good a tick whose item has a need that it doesn't cover.
+pub fn Diary.clear_spent_ticks(edit self) {
+  claim every need: Need {
+    @ticks.has(need) == ((old @ticks).has(need) and @is_on_plan(need) and every other: Need {
+      if other.item == need.item and @is_to_buy(other) { (old @ticks).has(other) }
+    })
+  }
+
+  claim identical(self, Diary { ..old self, ticks: @ticks })
+
+  if @ticks.is_empty() { return }
+  on_plan = Set.of(@planned_recipes().flat_map(recipe => needs_of(recipe)))
+  covered = Set.of(@ticks)
+  to_buy = @recipes_to_shop_for().flat_map(recipe => needs_of(recipe))
+  unticked = Set.of(to_buy.filter(need => not covered.has(need)).map(need => need.item))
+  @ticks.retain(need => on_plan.has(need) and not unticked.has(need.item))
 }
 
 // A choice stands until he cooks on its day or later, since he may have shopped for it. If he makes

@@ -1,4 +1,5 @@
 // What a dish asks him to buy.
+import json { Json }
 import ../book/ingredients
 import ../book/things { Thing }
 import ./card { is_in_book }
@@ -6,12 +7,14 @@ import ./recipe { Recipe }
 
 // A line is known by its words, so it's the same line when another is put above it. If a card has
 // several `alike`, this is the `nth`, and adding or removing one makes them all new lines.
-pub data CardLine { card_id: Text, words: Text, nth: Int, alike: Int }
+pub data CardLine is Json { card_id: Text, words: Text, nth: Int, alike: Int }
 
 // Each of these has one row on the list.
 pub type Item = thing(Thing) | line(CardLine)
 
-pub data Need { dish_id: Text, item: Item, amount: Text = "" }
+pub Item is Json
+
+pub data Need is Json { dish_id: Text, item: Item, amount: Text = "" }
 
 pub fn Item.label(self) -> Str {
   match self {

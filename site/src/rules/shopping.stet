@@ -6,7 +6,7 @@ import ./dish { Dish }
 import ./need { Item, Need, needs_of }
 
 // Only this module can make a Row or a Group, so whatever the page lists came from `list_for`.
-pub type Row { pub readonly item: Item, pub readonly needs: List<Need> }
+pub type Row { pub readonly item: Item, pub readonly needs: List<Need>, pub readonly is_ticked: Bool }
 
 pub type Heading = aisle(Aisle) | card(Dish)
 
@@ -30,12 +30,17 @@ pub fn list_for(diary: Diary) -> List<Group> {
     }
   }
 
+  // A row is ticked exactly when his ticks cover all its needs.
+  claim every group in result {
+    every row in group.rows { row.is_ticked == every need in row.needs { diary.ticks.has(need) } }
+  }
+
   recipes = diary.recipes_to_shop_for()
   needs = recipes.flat_map(recipe => needs_of(recipe))
-  aisles = Aisle.all.map(aisle => group_of(:aisle(aisle), items_in(aisle), needs))
+  aisles = Aisle.all.map(aisle => group_of(:aisle(aisle), items_in(aisle), needs, diary.ticks))
   cards = recipes
     .filter(recipe => not is_in_book(recipe.dish.id))
-    .map(card => group_of(:card(card.dish), needs_of(card).map(need => need.item), needs))
+    .map(card => group_of(:card(card.dish), needs_of(card).map(need => need.item), needs, diary.ticks))
 
   aisles.filter(group => not group.rows.is_empty()) + cards
 }
@@ -47,7 +52,11 @@ fn items_in(aisle: Aisle) -> List<Item> {
     .map(thing => Item.thing(thing))
 }
 
-fn group_of(heading: Heading, items: [Item], needs: [Need]) -> Group {
-  rows = items.map(item => Row { item, needs: needs.filter(need => need.item == item) })
+fn group_of(heading: Heading, items: [Item], needs: [Need], ticks: [Need]) -> Group {
+  rows = items.map(item => {
+    its_own = needs.filter(need => need.item == item)
+    Row { item, needs: its_own, is_ticked: its_own.all(need => ticks.has(need)) }
+  })
+
   Group { heading, rows: rows.filter(row => not row.needs.is_empty()) }
 }

@@ -1,5 +1,5 @@
 import test_tabs { BrowserTab, css, open_tab }
-import ./visits { add_card, cooked, fill_in_supper, open_diary, saved }
+import ./visits { add_card, cooked, fill_in_supper, open_diary, plan_suppers, saved }
 
 with test_tabs
 
@@ -34,7 +34,7 @@ test "once a later save has taken in the unsaved supper, a reload asks nothing" 
   expect tab.texts(css(".entry h3")) == ["Beef stew", "Tomato soup"]
 }
 
-type Change = supper | correction | removal | card | card_removal | choice | goal | copied_in
+type Change = supper | correction | removal | card | card_removal | choice | goal | copied_in | plan
 
 fn make(tab: BrowserTab, change: Change) {
   match change {
@@ -63,6 +63,7 @@ fn make(tab: BrowserTab, change: Change) {
       tab.click(css(".other:first-child button"))
     }
     :goal => tab.click("I miss this one")
+    :plan => plan_suppers(tab, 2)
     :copied_in => {
       tab.click("Diary")
       contents = `{"suppers": [], "cards": [], "missed_id": "quiche"}`

@@ -13,7 +13,7 @@ import ../rules/plan { SupperCount }
 import ../rules/progress
 import ../rules/reason { Heading }
 import ../rules/recipe { Picture, Recipe, find_recipe }
-import ../rules/shopping
+import ../rules/shopping { Row }
 import ../rules/suggest
 import ../rules/supper { Supper }
 import ./calendar
@@ -102,10 +102,12 @@ pub fn close_sample() { @sample_diary = none }
 fn change<E>(make_change: pure fn(edit Diary) fails E) {
   if edit @sample_diary is some(opened) {
     make_change(edit opened)
+    opened.clear_spent_ticks()
   } else {
     @store.change(saved => {
       var changed = copy saved
       make_change(edit changed)
+      changed.clear_spent_ticks()
       put_in_place(edit saved, changed)
     })
 
@@ -154,6 +156,10 @@ pub fn swap(planned_id: Str, dish_id: Str) {
 }
 
 pub fn take_off(dish_id: Str) { change(it => it.take_off(dish_id)) }
+
+pub fn set_ticked(row: Row, is_ticked: Bool) {
+  change(it => if is_ticked { it.tick(row.item, row.needs) } else { it.untick(row.item) })
+}
 
 fn set_aside_keys() -> List<Text> {
   keys = Storage.keys(:unsent).filter(key => key.starts_with(set_aside_key))
