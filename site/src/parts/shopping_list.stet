@@ -1,20 +1,28 @@
 // The one shopping list for the plan.
+import icons { Icon }
 import ../rules/need { Need }
 import ../rules/shopping { Group, Row }
 import ../state/kitchen
 
 pub view ShoppingList() {
-  <div class="sheet stack shopping">
-    <h2>"Shopping list"</h2>
+  <div class="sheet stack shopping" id="shopping" tabindex="-1">
+    <div class="row heading">
+      <h2>"Shopping list"</h2>
+      <button class="actions" on.click={Window.print()}>
+        <Icon name={icons.printer}/>"Print the list"
+      </button>
+    </div>
     if kitchen.shopping_list.is_empty() {
       <p class="muted">"There's nothing to buy until a planned dish is within reach."</p>
+    } else if kitchen.shopping_list.all(group => group.is_ticked()) {
+      <p class="all-ticked">"Everything is ticked."</p>
     }
     for group in kitchen.shopping_list key group.heading { <ListGroup group={group}/> }
   </div>
 }
 
 view ListGroup(group: Group) {
-  <div class="group">
+  <div class="group" class.is-ticked={group.is_ticked()}>
     <h3>
       match group.heading {
         :aisle(aisle) => "{aisle.label}"

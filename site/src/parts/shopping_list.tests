@@ -205,3 +205,35 @@ test "two tabs can tick and plan by turns, and each sees it all" {
     expect ticked(tab) == ["Lettuce", "Ham", "Butter"] and tab.count(css(".planned")) == 3
   }
 }
+
+test "only the list is printed, in large type, and without what's ticked" {
+  tab = open_plan_of(4)
+  plan_ruths_eggs(tab, "")
+  for name in [spaghetti, potato] { tab.click("Take off {name}") }
+
+  // The warning that this brings is no part of the list either.
+  tab.set_storage_full(true)
+  for thing in ["Lettuce", "Ham"] { tap(tab, thing) }
+  on_screen = tab.bounding_box(css(".item strong", text: "Cucumber")).height
+  tab.click("Print the list")
+  tab.set_printing(true)
+  expect tab.texts(css("body")) == [
+    [
+      "Shopping list",
+      "Fruit and vegetables Cucumber {salad} (half) Tomatoes {salad} (1)",
+      "Dairy and eggs Cheddar {salad} (a piece)",
+      "Cupboard Salad dressing {salad}",
+      "Ruth's eggs No ingredients are written down. Look at the card.",
+    ].join(" "),
+  ]
+  expect tab.bounding_box(css(".item strong", text: "Cucumber")).height > on_screen >= 24.0
+}
+
+test "a printout says so if everything is ticked, and other screens print as they did" {
+  tab = open_plan_of(2)
+  for thing in tab.texts(css(".item strong")) { tap(tab, thing) }
+  tab.set_printing(true)
+  expect tab.texts(css("body")) == ["Shopping list Everything is ticked."]
+  tab.visit("/dishes/omelet")
+  expect tab.is_visible("You'll need")
+}

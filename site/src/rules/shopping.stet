@@ -13,6 +13,9 @@ pub type Heading = aisle(Aisle) | card(Dish)
 // Only a card's group can have no rows.
 pub type Group { pub readonly heading: Heading, pub readonly rows: List<Row> }
 
+// A card with no lines still has to be looked at.
+pub fn Group.is_ticked(self) -> Bool { not @rows.is_empty() and @rows.all(row => row.is_ticked) }
+
 pub fn list_for(diary: Diary) -> List<Group> {
   // It has every need of every planned dish that's within reach, and no others.
   claim every need: Need {

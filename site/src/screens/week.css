@@ -6,6 +6,6 @@
 
 .week { display: grid; grid-template-columns: 1fr 1fr; align-items: start; gap: 2rem }
 
-@media (width < 52rem) {
+@media print, (width < 52rem) {
   .week { grid-template-columns: 1fr }
 }
