@@ -29,7 +29,7 @@ test "no run of clicks and typing makes the page panic" {
   set_time_limit(120s)
   tab = open_tab("/")
   tab.click("Look around a sample diary")
-  tab.click(each("Today", "Path", "Dishes", "Diary"))
+  tab.click(each("Today", "Week", "Path", "Dishes", "Diary"))
   tab.run_random_steps(80)
 }
 
@@ -39,6 +39,8 @@ test "every screen fits a small phone" {
   for link in [
     "Look around a sample diary",
     "Write down a supper",
+    "Week",
+    "Plan my suppers",
     "Path",
     "Macaroni and cheese",
     "Skills",

@@ -1,4 +1,4 @@
-.shopping { --gap: 1.5rem; outline: none; scroll-margin: 5rem }
+.shopping { --gap: 1.5rem; outline: none }
 .heading { justify-content: space-between; --gap: 0.75rem }
 .all-ticked { display: none }
 h3 { padding-bottom: 0.4rem; border-bottom: 2px solid #d9776a }
@@ -7,6 +7,7 @@ ul { margin: 0; padding: 0; list-style: none }
 li { margin: 0; border-bottom: 1px solid var(--line) }
 .item strong { font-size: 1.35rem; font-weight: 600; line-height: 1.3 }
 .item small { display: block; color: var(--muted-foreground); font-size: 1.05rem }
+.amount { display: inline-block }
 .is-ticked strong { color: var(--muted-foreground); text-decoration: line-through }
 
 /* The whole row takes the tap, since he has a basket in his other hand. */

@@ -43,14 +43,16 @@ view ListRow(row: Row) {
       <span class="item">
         <strong>{row.item.label()}</strong>
         if row.item is :thing(_) {
-          for need in row.needs key need.dish_id { <small>{describe(need)}</small> }
+          for need in row.needs key need.dish_id { <DishInNeed need={need}/> }
         }
       </span>
     </label>
   </li>
 }
 
-fn describe(need: Need) -> Text {
-  name = kitchen.recipe_for(need.dish_id)?.dish.name else ""
-  if need.amount.is_empty() { name } else { "{name} ({need.amount})" }
+view DishInNeed(need: Need) {
+  <small>
+    {kitchen.recipe_for(need.dish_id)?.dish.name else ""}
+    if not need.amount.is_empty() { " "<span class="amount">"({need.amount})"</span> }
+  </small>
 }

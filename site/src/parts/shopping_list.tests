@@ -237,3 +237,18 @@ test "a printout says so if everything is ticked, and other screens print as the
   tab.visit("/dishes/omelet")
   expect tab.is_visible("You'll need")
 }
+
+test "on a phone the list is a press away, with large rows, and a warning shows however far down" {
+  tab = open_plan_of(7)
+  tab.resize(340, 700)
+  tab.click("Go to the shopping list")
+  expect 0.0 < tab.bounding_box("Print the list").y < 350.0
+  for row in tab.bounding_boxes(css(".group label")) {
+    expect row.height >= 48.0 and row.width >= 250.0
+  }
+
+  tab.set_storage_full(true)
+  tap(tab, "Spaghetti")
+  warning = tab.bounding_box(role(:alert))
+  expect 0.0 < warning.y and warning.y + warning.height < 350.0
+}

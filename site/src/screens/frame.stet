@@ -42,7 +42,7 @@ pub view Frame(children: view()) {
 
 view Warnings() {
   if kitchen.has_save_failed {
-    <p class="alert danger" role="alert">
+    <p class="alert danger unsaved" role="alert">
       "This browser couldn't save your last change. Before you close the page, go to Diary and "
       "save a copy."
     </p>

@@ -12,6 +12,9 @@ view Week() at "/week" in Frame {
       <h1>"Your week"</h1>
       <p>"Plan a few suppers, and shop once. Make them on whichever nights you like."</p>
     </hgroup>
+    if not kitchen.places.is_empty() {
+      <a class="button to-list" href="#shopping">"Go to the shopping list"</a>
+    }
   </header>
   <Planner/>
   if kitchen.places.is_empty() {

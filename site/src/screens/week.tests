@@ -160,3 +160,12 @@ test "the sample can be planned, and saves nothing" {
   tab.click("Week")
   expect planned(tab).is_empty()
 }
+
+test "on a phone, a swap or a take-off leaves him where he was in the plan" {
+  tab = open_plan_of(7)
+  tab.resize(340, 700)
+  swap(tab, spaghetti, "Cheese omelet")
+  expect 0.0 < tab.bounding_box("Swap Cheese omelet").y < 700.0
+  tab.click("Take off Cheese omelet")
+  expect 0.0 < tab.bounding_box("Swap {potato}").y < 700.0
+}
