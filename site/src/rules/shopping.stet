@@ -6,7 +6,11 @@ import ./dish { Dish }
 import ./need { Item, Need, needs_of }
 
 // Only this module can make a Row or a Group, so whatever the page lists came from `list_for`.
-pub type Row { pub readonly item: Item, pub readonly needs: List<Need>, pub readonly is_ticked: Bool }
+pub type Row {
+  pub readonly item: Item,
+  pub readonly needs: List<Need>,
+  pub readonly is_ticked: Bool,
+}
 
 pub type Heading = aisle(Aisle) | card(Dish)
 
@@ -35,7 +39,9 @@ pub fn list_for(diary: Diary) -> List<Group> {
 
   // A row is ticked exactly when his ticks cover all its needs.
   claim every group in result {
-    every row in group.rows { row.is_ticked == every need in row.needs { diary.ticks.has(need) } }
+    every row in group.rows {
+      row.is_ticked == every need in row.needs { diary.ticks.has(need) }
+    }
   }
 
   recipes = diary.recipes_to_shop_for()
@@ -43,7 +49,9 @@ pub fn list_for(diary: Diary) -> List<Group> {
   aisles = Aisle.all.map(aisle => group_of(:aisle(aisle), items_in(aisle), needs, diary.ticks))
   cards = recipes
     .filter(recipe => not is_in_book(recipe.dish.id))
-    .map(card => group_of(:card(card.dish), needs_of(card).map(need => need.item), needs, diary.ticks))
+    .map(
+      card => group_of(:card(card.dish), needs_of(card).map(need => need.item), needs, diary.ticks)
+    )
 
   aisles.filter(group => not group.rows.is_empty()) + cards
 }
