@@ -390,14 +390,10 @@ pub fn Diary.take_off(edit self, dish_id: Str) {
 }
 
 // The tick covers just the needs that he was `shown`, whatever another tab has planned since.
-pub fn Diary.tick(edit self, item: Item, shown: [Need]) {
-  claim every need: Need {
-    @ticks.has(need) == (shown.has(need) or (need.item != item and (old @ticks).has(need)))
-  }
-
+pub fn Diary.tick(edit self, shown: [Need]) {
+  claim @ticks == old @ticks + shown
   claim identical(self, Diary { ..old self, ticks: @ticks })
 
-  @untick(item)
   @ticks.extend(shown)
 }
 

@@ -140,13 +140,13 @@ fn take_step(edit diary: Diary, edit model: Model, step: Step, number: Int, seed
       var other = Diary()
       other.write(cooked, today)
       other.plan_suppers(7, usual_dishes, today)
-      for row in list_for(other).flat_map(it => it.rows) { other.tick(row.item, row.needs) }
+      for row in list_for(other).flat_map(it => it.rows) { other.tick(row.needs) }
       diary.bring_in(other, today)
       model.suppers.push(cooked)
     }
     :sleep => model.today = min(model.today + 1, 28)
     :tap => for row in list_for(diary).flat_map(it => it.rows).filter(_ => rng.below(3) == 0) {
-      if row.is_ticked { diary.untick(row.item) } else { diary.tick(row.item, row.needs) }
+      if row.is_ticked { diary.untick(row.item) } else { diary.tick(row.needs) }
       name = name_of(row)
       if row.is_ticked {
         _ = model.ticks.swap_remove(name)

@@ -158,7 +158,7 @@ pub fn swap(planned_id: Str, dish_id: Str) {
 pub fn take_off(dish_id: Str) { change(it => it.take_off(dish_id)) }
 
 pub fn set_ticked(row: Row, is_ticked: Bool) {
-  change(it => if is_ticked { it.tick(row.item, row.needs) } else { it.untick(row.item) })
+  change(it => if is_ticked { it.tick(row.needs) } else { it.untick(row.item) })
 }
 
 fn set_aside_keys() -> List<Text> {
