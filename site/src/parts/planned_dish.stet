@@ -33,7 +33,9 @@ pub view PlannedDish(place: Place) {
         "Take off"
       </button>
     </div>
-    if @is_swapping { <SwapDialog planned={dish} on.close={@is_swapping = false}/> }
+    if @is_swapping {
+      <SwapDialog planned={dish} on.close={@is_swapping = false}/>
+    }
   </li>
 }
 

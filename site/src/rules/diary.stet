@@ -6,8 +6,8 @@ import ./address { fits_in_address }
 import ./behind { Behind, overtaken_by, ties_between }
 import ./card { can_be_card, has_its_own_page, is_in_book }
 import ./history
-import ./need { Item, Need, needs_of }
-import ./plan { Planned, SupperCount, is_planned, is_sound_plan, next_dish }
+import ./need { Item, Need, needs_of, needs_of_all, ticks_that_stand }
+import ./plan { Planned, SupperCount, is_planned, is_sound_plan, top_up }
 import ./progress
 import ./recipe { Recipe, find_recipe }
 import ./skill { Skill }
@@ -313,14 +313,27 @@ pub fn Diary.listed_cards(self) -> List<Recipe> {
   @cards.filter(card => has_its_own_page(card.dish))
 }
 
-pub fn Diary.recipes(self) -> List<Recipe> { @listed_cards() + book.recipes }
+pub fn Diary.recipes(self) -> List<Recipe> {
+  claim every recipe in result { @cards.has(recipe) or book.recipes.has(recipe) }
+
+  @listed_cards() + book.recipes
+}
 
 pub fn Diary.planned_recipes(self) -> List<Recipe> {
+  claim every recipe in result { is_planned(@plan, recipe.dish.id) }
+  claim every it in @plan {
+    if find_recipe(@recipes(), it.dish_id) is some(recipe) { result.has(recipe) }
+  }
+
   recipes = @recipes()
   @plan.filter_map(it => find_recipe(recipes, it.dish_id))
 }
 
 pub fn Diary.recipes_to_shop_for(self) -> List<Recipe> {
+  claim every recipe: Recipe {
+    result.has(recipe) == (@planned_recipes().has(recipe) and is_ready_for(recipe.dish, @suppers))
+  }
+
   shown = progress.shown_skills(@suppers)
   @planned_recipes().filter(recipe => recipe.dish.can_be_offered(shown))
 }
@@ -330,6 +343,12 @@ pub spec fn Diary.is_to_buy(self, need: Need) -> Bool {
   any recipe in @planned_recipes() {
     is_ready_for(recipe.dish, @suppers) and needs_of(recipe).has(need)
   }
+}
+
+pub fn Diary.needs_to_buy(self) -> List<Need> {
+  claim every need: Need { result.has(need) == @is_to_buy(need) }
+
+  needs_of_all(@recipes_to_shop_for())
 }
 
 spec fn Diary.is_ready_to_plan(self, dish_id: Str) -> Bool {
@@ -352,13 +371,17 @@ pub fn Diary.plan_suppers(edit self, count: SupperCount, order: [Text], today: D
   offered = order
     .filter_map(id => find_recipe(recipes, id)?.dish)
     .filter(dish => dish.can_be_offered(shown))
-  while @plan.size < count {
-    follows_a_new_skill = @plan.last() is some(last)
-      and find_recipe(recipes, last.dish_id) is some(before)
-      and not before.dish.new_skills(shown).is_empty()
-    dish = next_dish(@plan, offered, shown, follows_a_new_skill) else return
-    @plan.push(Planned { dish_id: dish.id, day: today })
+  prove every dish in offered { is_ready_for(dish, @suppers) }
+  prove every dish in offered {
+    any recipe in recipes { recipe.dish == dish }
   }
+
+  prove every dish in offered { has_ready(recipes, dish.id, @suppers) }
+  prove every dish in offered {
+    has_ready(@cards, dish.id, @suppers) or has_ready(book.recipes, dish.id, @suppers)
+  }
+
+  top_up(edit @plan, count, offered, recipes, shown, today)
 }
 
 // Puts another dish in a planned one's place, if it's unplanned and within reach.
@@ -413,19 +436,16 @@ pub spec fn Diary.is_on_plan(self, need: Need) -> Bool {
 // back is a new need, and clears for good a tick whose item has a need that it doesn't cover.
 pub fn Diary.clear_spent_ticks(edit self) {
   claim every need: Need {
-    @ticks.has(need) == ((old @ticks).has(need) and @is_on_plan(need) and every other: Need {
-      if other.item == need.item and @is_to_buy(other) { (old @ticks).has(other) }
-    })
+    @ticks.has(need)
+      == ((old @ticks).has(need) and @is_on_plan(need) and every other in old @needs_to_buy() {
+        other.item != need.item or (old @ticks).has(other)
+      })
   }
 
   claim identical(self, Diary { ..old self, ticks: @ticks })
 
   if @ticks.is_empty() { return }
-  on_plan = Set.of(@planned_recipes().flat_map(recipe => needs_of(recipe)))
-  covered = Set.of(@ticks)
-  to_buy = @recipes_to_shop_for().flat_map(recipe => needs_of(recipe))
-  unticked = Set.of(to_buy.filter(need => not covered.has(need)).map(need => need.item))
-  @ticks.retain(need => on_plan.has(need) and not unticked.has(need.item))
+  @ticks = ticks_that_stand(@ticks, needs_of_all(@planned_recipes()), @needs_to_buy())
 }
 
 // A choice stands until he cooks on its day or later, since he may have shopped for it. If he makes

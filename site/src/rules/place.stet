@@ -34,7 +34,9 @@ pub fn places(diary: Diary, today: Date) -> List<Place> {
 
   // His last note comes with it, even while it waits.
   claim every place in result {
-    history.is_last_noted(place.last_noted, diary.suppers, diary.behind, place.recipe.dish.id, today)
+    history.is_last_noted(
+      place.last_noted, diary.suppers, diary.behind, place.recipe.dish.id, today,
+    )
   }
 
   shown = progress.shown_skills(diary.suppers)

@@ -3,6 +3,7 @@
 import json { Json }
 import time { Date }
 import ./dish { Dish }
+import ./recipe { Recipe, find_recipe }
 import ./skill { Skill }
 
 pub const fewest_suppers = 2
@@ -21,13 +22,33 @@ pub spec fn is_sound_plan(plan: [Planned]) -> Bool {
 
 pub fn is_planned(plan: [Planned], dish_id: Str) -> Bool { plan.any(it => it.dish_id == dish_id) }
 
-// The first unplanned dish that's `offered`, or after a new skill the first with nothing new.
-pub fn next_dish(
-  plan: [Planned],
+// Adds `offered` dishes until the plan has `count`, or they run out. `recipes` has every dish.
+pub fn top_up(
+  edit plan: List<Planned>,
+  count: SupperCount,
   offered: [Dish],
+  recipes: [Recipe],
   shown: [Skill],
-  follows_a_new_skill: Bool,
-) -> Dish? {
+  today: Date,
+) {
+  claim plan.starts_with(old plan) and plan.size <= max(count, (old plan).size)
+  claim if is_sound_plan(old plan) { is_sound_plan(plan) }
+  claim plan.size >= count or every dish in offered { is_planned(plan, dish.id) }
+  claim every at in (old plan).size..plan.size {
+    plan[at].day == today and any dish in offered { dish.id == plan[at].dish_id }
+  }
+
+  while plan.size < count {
+    follows_a_new_skill = plan.last() is some(last)
+      and find_recipe(recipes, last.dish_id) is some(before)
+      and not before.dish.new_skills(shown).is_empty()
+    dish = next_dish(plan, offered, shown, follows_a_new_skill) else return
+    plan.push(Planned { dish_id: dish.id, day: today })
+  }
+}
+
+// The first unplanned dish that's `offered`, or after a new skill the first with nothing new.
+fn next_dish(plan: [Planned], offered: [Dish], shown: [Skill], follows_a_new_skill: Bool) -> Dish? {
   claim if result is some(dish) {
     offered.has(dish) and not is_planned(plan, dish.id)
   } else {

@@ -5,7 +5,6 @@ import ../book/book
 import ../book/ingredients
 import ./examples { dish_of, february, made }
 import ./place
-import ./recipe { Recipe }
 import ./skill { Skill }
 import ./suggest
 import ./supper { Supper }
@@ -177,5 +176,5 @@ test "whatever he does, the plan, the list and the ticks agree with the model" {
 }
 
 test "every group of things is alphabetical, whatever the case of its letters" (aisle: Aisle) {
-  expect items_in(aisle).map(item => item.label().lower_ascii()).is_sorted()
+  expect items_in(aisle, Thing.all.reversed()).map(item => item.label().lower_ascii()).is_sorted()
 }
