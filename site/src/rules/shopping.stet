@@ -52,7 +52,6 @@ pub fn list_for(diary: Diary) -> List<Group> {
 
   prove every need in needs { has_row(aisles, need.item) or has_row(cards, need.item) }
   groups = aisles + cards
-  prove every need in needs { has_row(groups, need.item) }
   prove every group in groups {
     every row in group.rows { is_row_for(row, needs, diary.ticks) }
   }
