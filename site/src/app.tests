@@ -3,7 +3,7 @@ import test_tabs { css, open_tab }
 import ./book/book
 import ./rules/skill { Skill }
 import ./rules/supper { Outcome, Supper }
-import ./screens/visits { cooked, open_diary, saved }
+import ./screens/visits { cooked, open_diary, plan_suppers, saved }
 
 with test_tabs
 
@@ -110,6 +110,16 @@ test "whatever he has cooked, what the screens draw keeps the rules" {
   tab.click("Skills")
   expect tab.texts(css(".stage")).map(label => label == "Dependable")
     == Skill.all.map(skill => count_good_days(suppers, skill) >= 3)
+
+  plan_suppers(tab, 6)
+  planned = tab.texts(css(".planned h3"))
+  shown = Skill.all.filter(skill => count_good_days(suppers, skill) > 0)
+  expect Set.of(planned).size == 6
+  for name in planned { expect skills_beyond(shown, name).size <= 1 }
+  expect tab.texts(css("blockquote")) == planned.filter_map(name => last_note(suppers, name))
+  tab.click("Today")
+  expect tab.texts(css(".best h2, .other h3")) == planned[..3]
+  expect tab.texts(css("blockquote")) == planned[..3].filter_map(name => last_note(suppers, name))
 }
 
 fn skills_beyond(known: [Skill], dish_name: Str) -> List<Skill> {

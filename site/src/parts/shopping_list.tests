@@ -107,6 +107,9 @@ test "a tick is saved, stays when a dish leaves, and clears for good when anothe
   for thing in ["Butter", "Lettuce", "Ham", "Ham"] { tap(tab, thing) }
   tab.reload()
   expect ticked(tab) == ["Lettuce", "Butter"] and listed(tab) == unticked
+  tab.set_printing(true)
+  expect listed(tab) == unticked.filter(it => it != "Lettuce" and it != "Butter")
+  tab.set_printing(false)
 
   tab.click("Take off {spaghetti}")
   expect ticked(tab) == ["Lettuce", "Butter"] and not listed(tab).has("Spaghetti")
