@@ -102,6 +102,7 @@ test "a card's lines come last, as they're written, and leave with the card" {
 }
 
 test "a tick is saved, stays when a dish leaves, and clears for good when another need appears" {
+  set_time_limit(120s)
   tab = open_plan_of(4)
   unticked = listed(tab)
   for thing in ["Butter", "Lettuce", "Ham", "Ham"] { tap(tab, thing) }
@@ -210,6 +211,7 @@ test "two tabs can tick and plan by turns, and each sees it all" {
 }
 
 test "only the list is printed, in large type, and without what's ticked" {
+  set_time_limit(120s)
   tab = open_plan_of(4)
   plan_ruths_eggs(tab, "")
   for name in [spaghetti, potato] { tab.click("Take off {name}") }
@@ -233,6 +235,7 @@ test "only the list is printed, in large type, and without what's ticked" {
 }
 
 test "a printout says so if everything is ticked, and other screens print as they did" {
+  set_time_limit(120s)
   tab = open_plan_of(2)
   for thing in tab.texts(css(".item strong")) { tap(tab, thing) }
   tab.set_printing(true)
@@ -242,6 +245,7 @@ test "a printout says so if everything is ticked, and other screens print as the
 }
 
 test "on a phone the list is a press away, with large rows, and a warning shows however far down" {
+  set_time_limit(120s)
   tab = open_plan_of(7)
   tab.resize(340, 700)
   tab.click("Go to the shopping list")

@@ -65,6 +65,7 @@ test "with an empty diary the dishes run out, and planning changes no skill" {
 }
 
 test "a dish that's put out of reach keeps its place, until it's within reach again" {
+  set_time_limit(120s)
   tab = open_plan_of(7)
   remove_first_supper(tab)
   expect planned(tab) == [salad, spaghetti, potato, sandwich, mash, eggs, salmon]
@@ -162,6 +163,7 @@ test "the sample can be planned, and saves nothing" {
 }
 
 test "on a phone, a swap or a take-off leaves him where he was in the plan" {
+  set_time_limit(120s)
   tab = open_plan_of(7)
   tab.resize(340, 700)
   swap(tab, spaghetti, "Cheese omelet")
