@@ -103,7 +103,7 @@ pub fn diary_until(today: Date) -> Diary {
     written.write(evening.to_supper(today), today) catch _ { panic("every evening is in the past") }
   }
 
-  written.missed_id = "ruths-pie"
+  written.miss("ruths-pie")
   written
 }
 

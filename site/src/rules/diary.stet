@@ -21,12 +21,14 @@ pub type Diary {
   // These are in the order that they were written.
   pub readonly suppers: List<Supper>,
   pub readonly cards: List<Recipe>,
-  pub missed_id: Text? = none,
+  pub readonly missed_id: Text? = none,
   pub choice: Choice? = none,
   pub readonly behind: List<Behind> = [],
   pub readonly plan: List<Planned> = [],
   // The needs that his ticks cover.
   pub readonly ticks: List<Need> = [],
+  // The ids of the dishes that he has said aren't for him.
+  pub readonly turned_down: List<Text> = [],
 }
   // However a card comes in, it has skills and an id that isn't the book's. This can't be said of
   // every Diary, since one that an earlier version saved with such a card must still be readable.
@@ -222,6 +224,21 @@ pub fn Diary.remove_card(edit self, id: Str) {
   if @missed_id == id { @missed_id = none }
 }
 
+// Coming to miss a dish undoes turning it down.
+pub fn Diary.miss(edit self, dish_id: Text?) {
+  @missed_id = dish_id
+  @turned_down.retain(id => id != dish_id)
+}
+
+// The dish that he misses can't be turned down. One that's planned stays on the plan.
+pub fn Diary.turn_down(edit self, dish_id: Str) {
+  if @missed_id == dish_id or @turned_down.has(dish_id) { return }
+  @turned_down.push(dish_id)
+  if @choice?.dish_id == dish_id { @choice = none }
+}
+
+pub fn Diary.offer_again(edit self, dish_id: Str) { @turned_down.retain(id => id != dish_id) }
+
 spec fn is_sound(supper: Supper, today: Date) -> Bool {
   supper.day <= today and fits_in_address(supper.id)
 }
@@ -289,7 +306,7 @@ pub fn Diary.bring_in(edit self, other: Diary, today: Date) {
     if not @cards.any(it => it.dish.id == card.dish.id) { @cards.push(card) }
   }
 
-  if @missed_id is none { @missed_id = other.missed_id }
+  if @missed_id is none { @miss(other.missed_id) }
 }
 
 // What a copy knows of the order of the notes that it has `added`. It doesn't reorder `his` among

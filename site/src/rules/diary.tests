@@ -23,7 +23,7 @@ test "writing a supper again corrects it in its place" {
 test "removing a card keeps its suppers, and ends the path to it" {
   var diary = Diary()
   diary.save_card(Recipe { dish: soup })
-  diary.missed_id = "soup"
+  diary.miss("soup")
   diary.write(made(1, soup), february(1))
   diary.remove_card("soup")
   expect diary.cards.is_empty() and diary.missed_id is none
@@ -42,7 +42,7 @@ test "a choice outlasts a supper that's written late, but not the next one" {
 test "changing or removing one card leaves the others, and the path to another" {
   var diary = Diary()
   for id in ["scones", "soup", "trifle"] { diary.save_card(Recipe { dish: dish_of(id, [:oven]) }) }
-  diary.missed_id = "trifle"
+  diary.miss("trifle")
   diary.save_card(Recipe { dish: soup })
   expect diary.cards.map(card => card.dish)
     == [dish_of("scones", [:oven]), soup, dish_of("trifle", [:oven])]
@@ -206,4 +206,25 @@ test "a hand-edited copy can't hide every note by putting each behind the other"
   var diary = Diary()
   diary.bring_in(Diary { suppers: [tonight, other], cards: [], behind: circle }, february(2))
   expect last_on_soup(diary) is not none
+}
+
+test "an old diary has nothing turned down" {
+  expect json.decode<Diary>(`{"suppers": [], "cards": []}`).turned_down.is_empty()
+}
+
+test "turning a dish down ends his choice of it, and of no other" {
+  var diary = Diary()
+  diary.choice = Choice { dish_id: "stew", day: february(5) }
+  diary.turn_down("soup")
+  expect diary.chosen_id(february(5)) == "stew"
+  diary.turn_down("stew")
+  diary.offer_again("stew")
+  expect diary.chosen_id(february(5)) is none and diary.turned_down == ["soup"]
+}
+
+test "a tab that's behind can't turn a dish down twice, or turn down the one that he misses" {
+  var diary = Diary()
+  diary.miss("stew")
+  for id in ["soup", "stew", "soup"] { diary.turn_down(id) }
+  expect diary.turned_down == ["soup"]
 }

@@ -10,7 +10,8 @@ view Dishes(edit search: Text = "") at "/dishes" in Frame {
   live found = kitchen.recipes
     .filter(it => text_search.contains(it.dish.name, @search.trim()))
     .sorted_by(it => skills_away(it))
-  live from_book = @found.filter(it => kitchen.card_for(it.dish.id) is none)
+  live wanted = @found.filter(it => not kitchen.is_turned_down(it.dish.id))
+  live from_book = @wanted.filter(it => kitchen.card_for(it.dish.id) is none)
 
   <title>"Dishes"</title>
   <header>
@@ -28,11 +29,12 @@ view Dishes(edit search: Text = "") at "/dishes" in Frame {
   }
   <Shelf
     title="Your recipe cards"
-    recipes={@found.filter(it => kitchen.card_for(it.dish.id) is not none)}
+    recipes={@wanted.filter(it => kitchen.card_for(it.dish.id) is not none)}
   />
   <Shelf title="Nothing new to learn" recipes={@from_book.filter(it => skills_away(it) == 0)}/>
   <Shelf title="One step further" recipes={@from_book.filter(it => skills_away(it) == 1)}/>
   <Shelf title="For later on" recipes={@from_book.filter(it => skills_away(it) > 1)}/>
+  <Shelf title="Not for me" recipes={@found.filter(it => kitchen.is_turned_down(it.dish.id))}/>
 }
 
 fn skills_away(recipe: Recipe) -> Int { recipe.dish.new_skills(kitchen.shown).size }

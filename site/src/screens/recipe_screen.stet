@@ -28,6 +28,7 @@ view RecipeScreen(id: Text) at "/dishes/{id}" in Frame {
 
 view Introduction(recipe: Recipe) {
   id = recipe.dish.id
+  is_turned_down = kitchen.is_turned_down(id)
 
   <Spread picture={recipe.picture}>
     <div>
@@ -41,7 +42,9 @@ view Introduction(recipe: Recipe) {
     <NoteSlip noted={kitchen.last_noted(id)}/>
     <div class="row actions">
       <a class="button primary" href="/supper?made={id}">"I made this"</a>
-      if kitchen.suggestions.find_where(it => it.dish.id == id) is some(place) and place > 0 {
+      if not is_turned_down
+          and kitchen.suggestions.find_where(it => it.dish.id == id) is some(place)
+          and place > 0 {
         <button
           on.click={
             kitchen.choose(id)
@@ -61,6 +64,11 @@ view Introduction(recipe: Recipe) {
           }
         >
           "I miss this one"
+        </button>
+      }
+      if kitchen.goal?.id != id {
+        <button on.click={if is_turned_down { kitchen.offer_again(id) } else { kitchen.turn_down(id) }}>
+          if is_turned_down { "Offer it again" } else { "Not for me" }
         </button>
       }
     </div>

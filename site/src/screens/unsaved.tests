@@ -34,7 +34,17 @@ test "once a later save has taken in the unsaved supper, a reload asks nothing" 
   expect tab.texts(css(".entry h3")) == ["Beef stew", "Tomato soup"]
 }
 
-type Change = supper | correction | removal | card | card_removal | choice | goal | copied_in | plan
+type Change =
+  | supper
+  | correction
+  | removal
+  | card
+  | card_removal
+  | choice
+  | goal
+  | copied_in
+  | plan
+  | turning_down
 
 fn make(tab: BrowserTab, change: Change) {
   match change {
@@ -64,6 +74,7 @@ fn make(tab: BrowserTab, change: Change) {
     }
     :goal => tab.click("I miss this one")
     :plan => plan_suppers(tab, 2)
+    :turning_down => tab.click("Not for me")
     :copied_in => {
       tab.click("Diary")
       contents = `{"suppers": [], "cards": [], "missed_id": "quiche"}`

@@ -18,7 +18,7 @@ pub fn open_diary(address: Str, suppers: [Supper], missed_id: Text? = none) -> B
   // They're all written on the latest of their days, so that none was misdated when another was.
   today = suppers.map(it => it.day).max() else examples.march(1)
   for supper in suppers { written.write(supper, today) }
-  written.missed_id = missed_id
+  written.miss(missed_id)
 
   tab = open_tab("/")
   tab.store(:unsent, "diary", json.encode(written))
@@ -90,4 +90,16 @@ pub fn choose_copy(tab: BrowserTab, contents: [u8]) -> Text {
   tab.add_file("copy.json", "application/json", contents)
   tab.type(css("input[type=file]"), "copy.json")
   tab.texts(css(".report"))[0]
+}
+
+// This doesn't load the page again, so it works in the sample and with an unsaved change.
+pub fn open_recipe(tab: BrowserTab, dish_name: Str) {
+  tab.click("Dishes")
+  tab.click(css(".tile strong", text: dish_name))
+}
+
+// Leaves the tab on the dish's page.
+pub fn turn_down(tab: BrowserTab, dish_name: Str) {
+  open_recipe(tab, dish_name)
+  tab.click("Not for me")
 }

@@ -42,6 +42,7 @@ pub live shown = progress.shown_skills(@suppers)
 pub live cards = @current.listed_cards()
 pub live recipes = @current.recipes()
 pub live dishes = @recipes.map(recipe => recipe.dish)
+live turned_down = @current.turned_down
 pub live next_day = history.next_supper_day(@suppers, calendar.today)
 
 // The dish that he misses, and the day that it first went well.
@@ -88,6 +89,8 @@ pub fn recipe_for(dish_id: Str) -> Recipe? { find_recipe(@recipes, dish_id) }
 // This is none for a dish from the book, which can't be changed.
 pub fn card_for(dish_id: Str) -> Recipe? { @cards.first_where(card => card.dish.id == dish_id) }
 
+pub fn is_turned_down(dish_id: Str) -> Bool { @turned_down.has(dish_id) }
+
 pub fn last_noted(dish_id: Str) -> Supper? {
   history.last_noted(@suppers, @current.behind, dish_id, calendar.today)
 }
@@ -129,7 +132,11 @@ pub fn write(opened: Supper?, edited: Supper) {
   change(it => it.write(correction.supper_for(it, opened, edited), today))
 }
 
-pub fn miss(dish_id: Text?) { change(it => it.missed_id = dish_id) }
+pub fn miss(dish_id: Text?) { change(it => it.miss(dish_id)) }
+
+pub fn turn_down(dish_id: Str) { change(it => it.turn_down(dish_id)) }
+
+pub fn offer_again(dish_id: Str) { change(it => it.offer_again(dish_id)) }
 
 pub fn remove_supper(id: Str) { change(it => it.remove_supper(id)) }
 
