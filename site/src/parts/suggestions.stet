@@ -14,6 +14,8 @@ pub view Suggestions() {
   best = kitchen.suggestions.first() else return
 
   <BestSuggestion suggestion={best}/>
+  if kitchen.suggestions.size == 1 { return }
+
   <h2>"Or, if you'd rather"</h2>
   <ul class="others">
     for other in kitchen.suggestions[1..].first_items(others_offered) key other.dish.id {
@@ -83,6 +85,10 @@ action choose(dish_id: Text) {
 }
 
 fn explain(suggestion: Suggestion) -> Text {
+  if kitchen.is_turned_down(suggestion.dish.id) and not suggestion.is_planned {
+    return "You said this one isn't for you, but you've said so of every dish that's within reach."
+  }
+
   match suggestion.reason {
     :comfort => "Every cook has an off night. Here's one that went well the last time you made it."
     :practice(skill) => "{skill.label} has been tricky lately. This is a chance to practice it, with nothing new to learn."

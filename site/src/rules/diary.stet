@@ -369,7 +369,9 @@ pub fn Diary.needs_to_buy(self) -> List<Need> {
 }
 
 spec fn Diary.is_ready_to_plan(self, dish_id: Str) -> Bool {
-  find_recipe(@recipes(), dish_id) is some(found) and is_ready_for(found.dish, @suppers)
+  not @turned_down.has(dish_id)
+    and find_recipe(@recipes(), dish_id) is some(found)
+    and is_ready_for(found.dish, @suppers)
 }
 
 // Tops the plan up to `count` dishes, from the ids in `order`. Another tab may have changed the
@@ -387,7 +389,7 @@ pub fn Diary.plan_suppers(edit self, count: SupperCount, order: [Text], today: D
   shown = progress.shown_skills(@suppers)
   offered = order
     .filter_map(id => find_recipe(recipes, id)?.dish)
-    .filter(dish => dish.can_be_offered(shown))
+    .filter(dish => dish.can_be_offered(shown) and not @turned_down.has(dish.id))
   prove every dish in offered { is_ready_for(dish, @suppers) }
   prove every dish in offered {
     any recipe in recipes { recipe.dish == dish }
@@ -401,7 +403,7 @@ pub fn Diary.plan_suppers(edit self, count: SupperCount, order: [Text], today: D
   top_up(edit @plan, count, offered, recipes, shown, today)
 }
 
-// Puts another dish in a planned one's place, if it's unplanned and within reach.
+// Puts another dish in a planned one's place, if it's unplanned, within reach and not turned down.
 pub fn Diary.swap(edit self, planned_id: Str, dish_id: Str, today: Date) {
   claim identical(self, Diary { ..old self, plan: @plan })
   claim if is_planned(old @plan, planned_id)
@@ -417,7 +419,7 @@ pub fn Diary.swap(edit self, planned_id: Str, dish_id: Str, today: Date) {
 
   at = @plan.find_where(it => it.dish_id == planned_id) else return
   wanted = find_recipe(@recipes(), dish_id) else return
-  if is_planned(@plan, dish_id) { return }
+  if is_planned(@plan, dish_id) or @turned_down.has(dish_id) { return }
   if not wanted.dish.can_be_offered(progress.shown_skills(@suppers)) { return }
   @plan[at] = Planned { dish_id, day: today }
 }

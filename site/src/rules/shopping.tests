@@ -18,6 +18,7 @@ type Model {
   suppers: List<Supper> = [],
   cards: List<Recipe> = [],
   plan: List<ModelDish> = [],
+  turned_down: Set<Text> = Set(),
   needs: List<ModelNeed> = [],
   needs_so_far: Int = 0,
   // For each ticked row, the needs that it showed when he ticked it.
@@ -37,7 +38,7 @@ fn Model.has(self, id: Str) -> Bool { @plan.any(it => it.id == id) }
 
 fn Model.top_up(edit self, count: Int, order: [Text]) {
   while @plan.size < count {
-    var left = order.filter(id => not @has(id))
+    var left = order.filter(id => not @has(id) and not @turned_down.has(id))
     if @plan.last() is some(last) and @count_new(last.id) > 0 { left.sort_by(id => @count_new(id)) }
 
     @plan.push(ModelDish { id: left.first() else return, day: @today })
@@ -85,6 +86,7 @@ type Step =
   | bring_in
   | sleep
   | tap
+  | not_for_me
 
 const usual_dishes: List<Text> = [
   "boiled-eggs", "buttered-spaghetti", "fried-egg", "baked-potato", "ham-and-mash", "omelet",
@@ -111,7 +113,9 @@ fn take_step(edit diary: Diary, edit model: Model, step: Step, number: Int, seed
     }
     :swap => if at < model.plan.size {
       diary.swap(model.plan[at].id, dish.id, today)
-      if not model.has(dish.id) and model.count_new(dish.id) <= 1 {
+      if not model.has(dish.id)
+          and model.count_new(dish.id) <= 1
+          and not model.turned_down.has(dish.id) {
         model.plan[at] = ModelDish { id: dish.id, day: model.today }
       }
     }
@@ -142,6 +146,12 @@ fn take_step(edit diary: Diary, edit model: Model, step: Step, number: Int, seed
       for row in list_for(other).flat_map(it => it.rows) { other.tick(row.needs) }
       diary.bring_in(other, today)
       model.suppers.push(cooked)
+    }
+    :not_for_me => if model.turned_down.add(dish.id) {
+      diary.turn_down(dish.id)
+    } else {
+      _ = model.turned_down.swap_remove(dish.id)
+      diary.offer_again(dish.id)
     }
     :sleep => model.today = min(model.today + 1, 28)
     :tap => for row in list_for(diary).flat_map(it => it.rows).filter(_ => rng.below(3) == 0) {

@@ -30,8 +30,14 @@ pub spec fn is_ready_for(dish: Dish, suppers: [Supper]) -> Bool {
   }
 }
 
-// Returns every dish that's within reach, best first. If he has `chosen` one of them, it leads,
-// and then come those that he has `planned`.
+// He may have bought the food for a planned dish, so it's offered even if he has turned it down.
+spec fn is_passed_over(dish_id: Str, planned: [Text], turned_down: [Text]) -> Bool {
+  turned_down.has(dish_id) and not planned.has(dish_id)
+}
+
+// Returns every dish that's within reach and isn't passed over, best first. If he has `chosen` one
+// of them, it leads, and then come those that he has `planned`. If they're all passed over, it
+// returns just the best, since he's never left with nothing.
 pub fn suggest(
   dishes: [Dish],
   suppers: [Supper],
@@ -40,6 +46,7 @@ pub fn suggest(
   chosen: Text? = none,
   behind: [Behind] = [],
   planned: [Text] = [],
+  turned_down: [Text] = [],
 ) -> List<Suggestion> {
   // A suggested dish needs at most one skill that he hasn't shown, and he's told which.
   claim every suggestion in result {
@@ -54,16 +61,27 @@ pub fn suggest(
     history.is_last_noted(suggestion.last_noted, suppers, behind, suggestion.dish.id, today)
   }
 
-  // Every dish that's within reach is offered, once, and no other.
-  claim every suggestion in result { dishes.has(suggestion.dish) }
-  claim every dish in dishes {
-    is_ready_for(dish, suppers) == any suggestion in result { suggestion.dish == dish }
+  // Only dishes that are within reach are offered. Each that isn't passed over is, once.
+  claim every suggestion in result {
+    dishes.has(suggestion.dish) and is_ready_for(suggestion.dish, suppers)
   }
 
-  claim result.size == dishes.count(dish => is_ready_for(dish, suppers))
+  spec on_offer = dishes.filter(
+    dish => is_ready_for(dish, suppers) and not is_passed_over(dish.id, planned, turned_down)
+  )
+  claim every dish in on_offer {
+    any suggestion in result { suggestion.dish == dish }
+  }
+
+  claim if on_offer.is_empty() { result.size <= 1 } else { result.size == on_offer.size }
+
+  // A dish that he has turned down gives way to any other.
+  claim every suggestion in result {
+    if is_passed_over(suggestion.dish.id, planned, turned_down) { on_offer.is_empty() }
+  }
 
   // The one that he chose comes first.
-  claim if any dish in dishes { dish.id == chosen and is_ready_for(dish, suppers) } {
+  claim if any dish in on_offer { dish.id == chosen } {
     result.first() is some(best) and best.dish.id == chosen
   }
 
@@ -77,7 +95,8 @@ pub fn suggest(
     }
   }
 
-  // However badly things have gone, he's offered something, as long as there's a one-skill dish.
+  // However badly things have gone, and whatever he has turned down, he's offered something, as
+  // long as there's a one-skill dish.
   claim if any dish in dishes { dish.skills.size == 1 } { not result.is_empty() }
 
   shown = progress.shown_skills(suppers)
@@ -97,7 +116,11 @@ pub fn suggest(
   }
 
   day = history.next_supper_day(suppers, today)
-  best_first(found, outlook, day).sorted_by(it => place_in_line(it.dish.id, chosen, planned))
+  wanted = found.filter(it => not turned_down.has(it.dish.id))
+  still_planned = found.filter(it => turned_down.has(it.dish.id) and it.is_planned)
+  offered = best_first(wanted, outlook, day) + still_planned
+  if offered.is_empty() { return best_first(found, outlook, day).first_items(1) }
+  offered.sorted_by(it => place_in_line(it.dish.id, chosen, planned))
 }
 
 fn place_in_line(dish_id: Str, chosen: Text?, planned: [Text]) -> Int {

@@ -86,6 +86,35 @@ test "planned dishes lead even after a bad night or in their rest, and the other
     == [pasta, mash, toast, eggs, salad]
 }
 
+test "whatever he has turned down, the others are suggested as if it weren't there" (
+  past: List<(u8, Outcome, u8)>,
+  down: List<u8>,
+  plan: Set<u8>,
+) {
+  suppers =
+    past.map(((which, how, day)) => made(1 + day % 9, menu[which % menu.size], outcome: how))
+  turned_down = down.map(which => menu[which % menu.size].id)
+  planned = plan.keys().first_items(2).map(which => menu[which % menu.size].id)
+  found = suggest(menu, suppers, february(10), planned: planned, turned_down: turned_down)
+  others = menu.filter(dish => not turned_down.has(dish.id))
+  expect found.filter(it => others.has(it.dish))
+    == suggest(others, suppers, february(10), planned: planned)
+}
+
+test "a dish that's turned down is suggested only if it's planned, or as the last resort" {
+  all: List<Text> = ["eggs", "pasta", "salad", "toast"]
+  (turned_down, planned, expected) = each<(List<Text>, List<Text>, List<Dish>)>(
+    (all[..3], [], [toast]),
+    (all[..3], ["salad"], [salad, toast]),
+    (all, ["salad"], [salad]),
+    (all, ["pie"], [eggs]),
+    (all, [], [eggs]),
+  )
+  found =
+    suggest(menu, [], february(1), chosen: "pasta", planned: planned, turned_down: turned_down)
+  expect found.map(it => it.dish) == expected
+}
+
 test "a supper from after today that shows nothing new leaves the suggestions as they were" (
   past: List<(u8, Outcome, u8)>,
   at: u8,

@@ -69,6 +69,7 @@ pub live suggestions = suggest.suggest(
   chosen: @current.chosen_id(calendar.today),
   behind: @current.behind,
   planned: @current.plan.map(it => it.dish_id),
+  turned_down: @turned_down,
 )
 
 pub live places = place.places(@current, calendar.today)
