@@ -1,7 +1,7 @@
 // Lays out easier dishes that lead to one that he misses, a skill at a time.
 import ../book/book
 import ./dish { Dish }
-import ./distance { Distances }
+import ./distance { Distances, cost_of }
 import ./skill { Skill }
 
 pub data Step { dish: Dish, teaches: Skill }
@@ -53,8 +53,9 @@ proof fn stuck_only_once_taught(dishes: [Dish], easier: [Dish], known: [Skill], 
   claim if teaches(dishes, skill) and is_stuck(easier, known) { known.has(skill) }
 }
 
-// Returns the dishes to make before the goal, or none if `dishes` offers no way there.
-fn path_to(goal: Dish, dishes: [Dish], shown: [Skill]) -> List<Step>? {
+// Returns the dishes to make before the goal, or none if `dishes` offers no way there. As few of
+// them as can be are `turned_down`.
+fn path_to(goal: Dish, dishes: [Dish], shown: [Skill], turned_down: [Text] = []) -> List<Step>? {
   claim if teaches_every_skill(dishes) { result is not none }
   claim if result is some(steps) { adds_one_skill_each(steps, shown) }
 
@@ -79,7 +80,7 @@ fn path_to(goal: Dish, dishes: [Dish], shown: [Skill]) -> List<Step>? {
 
   most_skills = max(goal.skills.size - 1, 2)
   easier = dishes.filter(dish => dish.skills.size <= most_skills)
-  distances = Distances(goal, easier)
+  distances = Distances(goal, easier, turned_down)
   var known = shown.list()
   var path = List<Step>()
   while not goal.is_within_reach(known) {
@@ -95,7 +96,7 @@ fn path_to(goal: Dish, dishes: [Dish], shown: [Skill]) -> List<Step>? {
       stuck_only_once_taught(dishes, easier, known, skill)
     }
 
-    step = try next_step(goal, easier, known, distances)
+    step = try next_step(goal, easier, known, distances, turned_down)
     known.push(step.teaches)
     path.push(step)
   }
@@ -103,10 +104,16 @@ fn path_to(goal: Dish, dishes: [Dish], shown: [Skill]) -> List<Step>? {
   path
 }
 
-// Of the steps that keep the path shortest, this takes the goal's own skills first, from the
-// easiest up. For each it prefers the dish that's most like the goal, so that the path rehearses
-// it.
-fn next_step(goal: Dish, dishes: [Dish], known: [Skill], distances: Distances) -> Step? {
+// Of the steps that keep the path cheapest, this puts off any that he has turned down, and takes
+// the goal's own skills first, from the easiest up. For each it prefers the dish that's most like
+// the goal, so that the path rehearses it.
+fn next_step(
+  goal: Dish,
+  dishes: [Dish],
+  known: [Skill],
+  distances: Distances,
+  turned_down: [Text],
+) -> Step? {
   claim if result is some(step) {
     dishes.has(step.dish) and every skill: Skill {
       (skill == step.teaches) == (step.dish.skills.has(skill) and not known.has(skill))
@@ -117,10 +124,12 @@ fn next_step(goal: Dish, dishes: [Dish], known: [Skill], distances: Distances) -
 
   steps = dishes.filter_map(dish => as_step(dish, known))
   steps.min_by(step => {
-    steps_left = distances.starting_with(known.list() + [step.teaches]) else Int.max_value()
+    cost = cost_of(step.dish, turned_down)
+    cost_left = distances.starting_with(known.list() + [step.teaches])
+    total = cost_left.map(rest => cost + rest) else Int.max_value()
     shared = step.dish.skills.count(skill => goal.skills.has(skill))
     is_detour = not goal.skills.has(step.teaches)
-    (steps_left, is_detour, Int(step.teaches), step.dish.skills.size - shared, -shared)
+    (total, cost, is_detour, Int(step.teaches), step.dish.skills.size - shared, -shared)
   })
 }
 
@@ -133,8 +142,9 @@ fn as_step(dish: Dish, known: [Skill]) -> Step? {
 // this module can make a Stop, so whatever the page shows as one came from `stops`.
 pub type Stop { pub readonly dish: Dish, pub readonly new_skill: Skill? }
 
-// The steps and then the goal, as they're shown, or none if `dishes` offers no way there.
-pub fn stops(goal: Dish, dishes: [Dish], shown: [Skill]) -> List<Stop>? {
+// The steps and then the goal, as they're shown, or none if `dishes` offers no way there. A dish
+// that he has `turned_down` is a step only if the others offer no way.
+pub fn stops(goal: Dish, dishes: [Dish], shown: [Skill], turned_down: [Text] = []) -> List<Stop>? {
   claim if teaches_every_skill(dishes) { result is not none }
   claim if result is some(ahead) { ahead.last() is some(last) and last.dish == goal }
 
@@ -161,7 +171,9 @@ pub fn stops(goal: Dish, dishes: [Dish], shown: [Skill]) -> List<Stop>? {
   // He's told that he's ready exactly when he is.
   claim goal.is_within_reach(shown) == (result is some(ahead) and ahead.size == 1)
 
-  steps = try path_to(goal, dishes, shown)
+  wanted = dishes.filter(dish => not turned_down.has(dish.id))
+  steps =
+    path_to(goal, wanted, shown) else try path_to(goal, dishes, shown, turned_down: turned_down)
   known = shown.list() + steps.map(step => step.teaches)
   prove every skill: Skill {
     known.has(skill) == is_known_by(skill, shown, steps, steps.size)
@@ -176,10 +188,15 @@ pub fn stops(goal: Dish, dishes: [Dish], shown: [Skill]) -> List<Stop>? {
   laid_out
 }
 
-// Whatever he misses, whatever he has shown and whatever cards he has, the book has a way there.
-pub proof fn there_is_always_a_path(goal: Dish, dishes: [Dish], shown: [Skill]) {
+// Whatever he misses, has shown or has turned down, and whatever cards he has, there's a way there.
+pub proof fn there_is_always_a_path(
+  goal: Dish,
+  dishes: [Dish],
+  shown: [Skill],
+  turned_down: [Text],
+) {
   require every dish in book.dishes { dishes.has(dish) }
-  claim if stops(goal, dishes, shown) returns ahead { ahead is not none }
+  claim if stops(goal, dishes, shown, turned_down: turned_down) returns ahead { ahead is not none }
 
   prove every skill: Skill { teaches(dishes, skill) } by {
     more_dishes_teach_no_less(book.dishes, dishes, skill)

@@ -2,7 +2,8 @@ import json
 import test_tabs { BrowserTab, css, in_row, open_tab, role }
 import ../rules/diary { Diary }
 import ./visits {
-  cooked, open_plan_of, plan_suppers, open_recipe, open_usual_diary, saved, turn_down, write_down,
+  cooked, open_diary, open_plan_of, plan_suppers, open_recipe, open_usual_diary, saved, turn_down,
+  write_down,
 }
 
 with test_tabs
@@ -13,6 +14,10 @@ const salad = "Ham and cheese salad"
 const spaghetti = "Buttered spaghetti"
 const potato = "Baked potato with cheese"
 const sandwich = "Grilled cheese sandwich"
+const mash = "Ham and mashed potatoes"
+const hash = "Corned beef hash"
+const soup = "Leek and potato soup"
+const pie = "Shepherd's pie"
 const stew = "Beef stew"
 
 // The dishes under "Not for me", which has to be the last shelf, and the only one that they're on.
@@ -33,6 +38,11 @@ fn suggested(tab: BrowserTab) -> List<Text> {
 fn planned(tab: BrowserTab) -> List<Text> {
   tab.click("Week")
   tab.texts(css(".planned h3"))
+}
+
+fn path(tab: BrowserTab) -> List<Text> {
+  tab.click("Path")
+  tab.texts(css(".ahead h2"))
 }
 
 fn boiling(tab: BrowserTab) -> Text {
@@ -73,7 +83,7 @@ test "he keeps his skill and his note, and a supper of it counts and leaves it t
 
 test "the dish that he misses can't be turned down, and coming to miss one undoes that" {
   tab = open_usual_diary()
-  open_recipe(tab, "Shepherd's pie")
+  open_recipe(tab, pie)
   expect tab.texts(css(".spread button")).is_empty()
   turn_down(tab, salmon)
   turn_down(tab, stew)
@@ -130,6 +140,58 @@ test "a card can be turned down too, and then gives way like any other dish" {
   turn_down(tab, stew)
   tab.click("I miss this one")
   expect tab.texts(css(".ahead h2")).last() == stew and shelved(tab) == ["Ruth's gravy"]
+}
+
+test "the salmon is passed over on the path, in the plan and in Swap" {
+  tab = open_usual_diary()
+  expect path(tab).has(salmon)
+  turn_down(tab, salmon)
+  tab.reload()
+  expect path(tab) == [salad, potato, mash, soup, pie]
+  plan_suppers(tab, 7)
+  expect planned(tab) == [salad, spaghetti, potato, sandwich, mash, eggs, hash]
+  tab.click("Swap {spaghetti}")
+  expect tab.texts(css(".swaps strong")).sorted() == [
+    "Buttery rice with peas", "Cheese omelet", "Fried egg on toast", "Macaroni and cheese",
+    "Pancakes for supper", "Sausages and beans",
+  ]
+  tab.click("Cancel")
+  expect shelved(tab) == [salmon]
+}
+
+test "another dish takes the next step's place, until he asks for it again" {
+  tab = open_usual_diary()
+  before = path(tab)
+  turn_down(tab, salad)
+  expect suggested(tab) == [hash, potato, spaghetti]
+  expect tab.texts(css(".lesson strong")) == ["One new skill: chopping."] and path(tab)[0] == hash
+  open_recipe(tab, salad)
+  tab.click("Offer it again")
+  expect suggested(tab) == [salad, potato, spaghetti] and path(tab) == before
+  expect shelved(tab).is_empty()
+}
+
+test "a planned dish stays, with its ticks, until he takes it off, and then isn't planned again" {
+  tab = open_plan_of(4)
+  tab.click(css(".item strong", text: "Lettuce"))
+  turn_down(tab, salad)
+  expect suggested(tab) == [salad, spaghetti, potato] and path(tab)[0] == hash
+  expect planned(tab) == [salad, spaghetti, potato, sandwich]
+  expect tab.texts(css("input:checked + .item strong")) == ["Lettuce"]
+  tab.click("Take off {salad}")
+  plan_suppers(tab, 4)
+  expect planned(tab) == [spaghetti, potato, sandwich, hash]
+}
+
+test "a step that the path can't do without stays and says why, and Today still passes it over" {
+  tab = open_diary("/", [cooked(1, "chopped-salad")], missed_id: "cheese-pie")
+  turn_down(tab, potato)
+  expect path(tab) == [eggs, salmon, "Cheese and onion pie"] and tab.count(css(".last-resort")) == 0
+  turn_down(tab, salmon)
+  expect path(tab) == [potato, "Cheese and onion pie"]
+  expect tab.texts(css(".is-next .last-resort"))
+    == ["You said this one isn't for you, but the other dishes can't get you there."]
+  expect suggested(tab) == [eggs, salad, spaghetti]
 }
 
 test "he can still pick a planned dish on Today, but once it's taken off it's gone" {

@@ -27,6 +27,7 @@
 .trail li.taken::before { border-left: 4px solid var(--leaf) }
 .trail .stack { --gap: 0.35rem }
 .trail p { color: var(--muted-foreground) }
+.trail p.last-resort { color: inherit; font-weight: 600 }
 .taken h2 { font-size: 1.3rem }
 .is-next { background: var(--blue-wash) }
 

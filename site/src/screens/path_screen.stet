@@ -110,6 +110,11 @@ view StepAhead(stop: path.Stop, is_next: Bool) {
           "Nothing new to learn."
         }
       </p>
+      if kitchen.is_turned_down(stop.dish.id) {
+        <p class="last-resort">
+          "You said this one isn't for you, but the other dishes can't get you there."
+        </p>
+      }
       <NoteSlip noted={kitchen.last_noted(stop.dish.id)}/>
     </div>
   </li>
