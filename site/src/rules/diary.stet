@@ -248,7 +248,8 @@ spec fn is_wanted(supper: Supper, written: [Supper], today: Date) -> Bool {
 }
 
 // Adds the suppers and cards that only `other` has. Where both have one, this diary's is kept.
-// It leaves out unfit cards, and suppers that are dated after today or couldn't be opened.
+// It leaves out unfit cards, and suppers that are dated after today or couldn't be opened. What
+// `other` has turned down is turned down here too.
 pub fn Diary.bring_in(edit self, other: Diary, today: Date) {
   claim @suppers.starts_with(old @suppers) and @cards.starts_with(old @cards)
 
@@ -277,7 +278,16 @@ pub fn Diary.bring_in(edit self, other: Diary, today: Date) {
   claim history.keeps_his_ahead(@suppers, @behind, (old @suppers).size)
 
   claim @missed_id == if old @missed_id is none { other.missed_id } else { old @missed_id }
-  claim @choice == old @choice and @plan == old @plan
+  claim @plan == old @plan
+
+  // His choice ends if the copy turns that dish down, and otherwise stands.
+  claim if old @choice is some(made)
+      and @turned_down.has(made.dish_id)
+      and not (old @turned_down).has(made.dish_id) {
+    @choice is none
+  } else {
+    @choice == old @choice
+  }
 
   his_count = @suppers.size
   var ids = Set.of(@suppers.map(supper => supper.id))
@@ -307,6 +317,7 @@ pub fn Diary.bring_in(edit self, other: Diary, today: Date) {
   }
 
   if @missed_id is none { @miss(other.missed_id) }
+  for id in other.turned_down { @turn_down(id) }
 }
 
 // What a copy knows of the order of the notes that it has `added`. It doesn't reorder `his` among

@@ -228,3 +228,21 @@ test "a tab that's behind can't turn a dish down twice, or turn down the one tha
   for id in ["soup", "stew", "soup"] { diary.turn_down(id) }
   expect diary.turned_down == ["soup"]
 }
+
+test "a copy that turns down his choice ends it, and one that gives him a dish to miss undoes that" {
+  var diary = Diary { suppers: [], cards: [], turned_down: ["stew", "hash"] }
+  diary.choice = Choice { dish_id: "soup", day: february(5) }
+  other = Diary { suppers: [], cards: [], missed_id: "stew", turned_down: ["soup", "hash", "soup"] }
+  diary.bring_in(other, february(5))
+  expect diary == Diary { suppers: [], cards: [], missed_id: "stew", turned_down: ["hash", "soup"] }
+}
+
+test "a card that he removes is still turned down if an older copy brings it back" {
+  var diary = Diary()
+  diary.save_card(Recipe { dish: soup })
+  older = copy diary
+  diary.turn_down("soup")
+  diary.remove_card("soup")
+  diary.bring_in(older, february(5))
+  expect diary.cards.size == 1 and diary.turned_down == ["soup"]
+}

@@ -2,8 +2,8 @@ import json
 import test_tabs { BrowserTab, css, in_row, open_tab, role }
 import ../rules/diary { Diary }
 import ./visits {
-  cooked, open_diary, open_plan_of, plan_suppers, open_recipe, open_usual_diary, saved, turn_down,
-  write_down,
+  choose_copy, cooked, open_diary, open_plan_of, plan_suppers, open_recipe, open_usual_diary, saved,
+  turn_down, write_down,
 }
 
 with test_tabs
@@ -231,4 +231,23 @@ test "Swap doesn't offer the dish that Today has fallen back on" {
   expect suggested(tab) == [eggs] and planned(tab) == ["Macaroni and cheese"]
   tab.click("Swap Macaroni and cheese")
   expect tab.is_visible("There are no more dishes within reach yet.")
+}
+
+test "a copy adds the dishes that it has turned down, apart from the one that he misses" {
+  set_time_limit(120s)
+  tab = open_usual_diary()
+  for name in [salmon, stew] { turn_down(tab, name) }
+  tab.click("Diary")
+  tab.click("Save a copy")
+  contents = tab.downloads()[0].body
+
+  empty = open_tab("/", browser: "tablet")
+  _ = choose_copy(empty, contents)
+  expect shelved(empty) == [salmon, stew]
+
+  other = open_tab("/dishes/beef-stew", browser: "phone")
+  other.click("I miss this one")
+  turn_down(other, "Pancakes for supper")
+  _ = choose_copy(other, contents)
+  expect shelved(other) == [salmon, "Pancakes for supper"]
 }
