@@ -1,5 +1,7 @@
 import test_tabs { BrowserTab, css, open_tab }
-import ./visits { add_card, cooked, fill_in_supper, open_diary, plan_suppers, saved }
+import ./visits {
+  open_usual_diary, turn_down, add_card, cooked, fill_in_supper, open_diary, plan_suppers, saved,
+}
 
 with test_tabs
 
@@ -124,4 +126,32 @@ test "a tab that another has overtaken goes on asking, and he recovers by a copy
   expect tab.browser_messages() == ["Leave site?"]
   tab.type(css("input[type=file]"), "copy.json")
   expect saved(tab).suppers.map(it => it.dish_name) == ["Beef stew", "Tomato soup", "Cheese omelet"]
+}
+
+const warning = "This browser couldn't save your last change. Before you close the page, go to Diary and save a copy."
+const warning_with_plan = "{warning} A copy doesn't keep your plan, so print the shopping list too."
+
+test "the warning says to print the list just while he has a plan" {
+  tab = open_usual_diary()
+  tab.set_storage_full(true)
+  turn_down(tab, "Baked salmon and new potatoes")
+  expect tab.texts(css(".unsaved")) == [warning]
+  plan_suppers(tab, 4)
+  for name in tab.texts(css(".planned h3")) {
+    expect tab.texts(css(".unsaved")) == [warning_with_plan]
+    tab.click("Take off {name}")
+  }
+
+  expect tab.texts(css(".unsaved")) == [warning]
+}
+
+test "in the sample, the warning goes by his own plan and not by the sample's" {
+  has_own_plan = each(false, true)
+  tab = open_tab("/")
+  tab.set_storage_full(true)
+  make(tab, if has_own_plan { :plan } else { :choice })
+  tab.click("Today")
+  tab.click("Look around a sample diary")
+  if not has_own_plan { plan_suppers(tab, 2) }
+  expect tab.texts(css(".unsaved")) == [if has_own_plan { warning_with_plan } else { warning }]
 }

@@ -35,6 +35,10 @@ pub var damaged = find_damaged()
 var sample_diary: Diary? = none
 
 pub live has_save_failed = @store.has_failed
+
+// This goes by his own diary even while the sample is open, as `has_save_failed` does.
+pub live has_own_plan = not @store.value.plan.is_empty()
+
 pub live is_sample = @sample_diary is not none
 pub live current = @sample_diary else @store.value
 pub live suppers = @current.suppers
