@@ -18,5 +18,5 @@
 .swap-heading button { flex: none }
 .swaps { margin: 1rem 0 0; padding: 0; list-style: none; --gap: 0.7rem }
 .swaps li { margin: 0 }
-.swaps button { width: 100%; text-align: start }
+.swaps button { justify-content: start; width: 100%; text-align: start }
 .swaps small { display: block }

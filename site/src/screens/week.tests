@@ -171,3 +171,15 @@ test "on a phone, a swap or a take-off leaves him where he was in the plan" {
   tab.click("Take off Cheese omelet")
   expect 0.0 < tab.bounding_box("Swap {potato}").y < 700.0
 }
+
+test "in Swap, the pictures line up at the left, and so do the names" {
+  set_time_limit(120s)
+  tab = open_plan_of(4)
+  tab.resize(each(1280, 340), 700)
+  tab.click("Swap {spaghetti}")
+  pictures = tab.bounding_boxes(css(".swaps .dish-picture"))
+  names = tab.bounding_boxes(css(".swaps strong"))
+  expect pictures.size == 10 and pictures.all(it => it.x == pictures[0].x)
+  expect names.size == 10 and names.all(it => it.x == names[0].x)
+  expect pictures[0].x < tab.bounding_boxes(css(".swaps button"))[0].x + 24.0
+}
