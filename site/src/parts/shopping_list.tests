@@ -259,3 +259,14 @@ test "on a phone the list is a press away, with large rows, and a warning shows 
   warning = tab.bounding_box(role(:alert))
   expect 0.0 < warning.y and warning.y + warning.height < 350.0
 }
+
+test "on a phone, the warning doesn't cover the button that it tells him to press" {
+  set_time_limit(120s)
+  tab = open_plan_of(4)
+  tab.resize(340, 700)
+  tab.set_storage_full(true)
+  tab.click("Take off {salad}")
+  tab.click("Go to the shopping list")
+  warning = tab.bounding_box(role(:alert))
+  expect warning.y + warning.height < tab.bounding_box("Print the list").y < 450.0
+}
