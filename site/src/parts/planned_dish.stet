@@ -40,7 +40,8 @@ pub view PlannedDish(place: Place) {
 }
 
 view SwapDialog(planned: Dish, on.close) {
-  live others = kitchen.suggestions.filter(it => not it.is_planned and not kitchen.is_turned_down(it.dish.id))
+  live others =
+    kitchen.suggestions.filter(it => not it.is_planned and not kitchen.is_turned_down(it.dish.id))
 
   fn swap_for(dish_id: Str) {
     on.close()

@@ -45,7 +45,9 @@ view Warnings() {
     <p class="alert danger unsaved" role="alert">
       "This browser couldn't save your last change. Before you close the page, go to Diary and "
       "save a copy."
-      if kitchen.has_own_plan { " A copy doesn't keep your plan, so print the shopping list too." }
+      if kitchen.has_own_plan {
+        " A copy doesn't keep your plan, so print the shopping list too."
+      }
     </p>
   }
   <DamagedDiary/>

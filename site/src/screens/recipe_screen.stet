@@ -67,7 +67,9 @@ view Introduction(recipe: Recipe) {
         </button>
       }
       if kitchen.goal?.id != id {
-        <button on.click={if is_turned_down { kitchen.offer_again(id) } else { kitchen.turn_down(id) }}>
+        <button
+          on.click={if is_turned_down { kitchen.offer_again(id) } else { kitchen.turn_down(id) }}
+        >
           if is_turned_down { "Offer it again" } else { "Not for me" }
         </button>
       }

@@ -60,7 +60,8 @@ pub live arrived_on = if @goal is some(goal) {
 
 // The dishes that lie ahead on the path, ending with the goal.
 pub live stops: List<Stop> = if @goal is some(goal) and @arrived_on is none {
-  path.stops(goal, @dishes, @shown, turned_down: @turned_down) else panic("the book teaches every skill")
+  path.stops(goal, @dishes, @shown, turned_down: @turned_down)
+    else panic("the book teaches every skill")
 } else {
   []
 }
