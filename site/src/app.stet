@@ -43,6 +43,15 @@ claim before kitchen.put_in_place(_, now) {
   every need in now.ticks { now.is_on_plan(need) }
 }
 
+// No change forgets that he turned a dish down, unless he asked for it again or now misses it.
+claim before kitchen.put_in_place(was, now) {
+  every id in was.turned_down {
+    now.turned_down.has(id)
+      or now.missed_id == id
+      or any Diary.offer_again(_, asked) returned _ { asked == id }
+  }
+}
+
 // A damaged diary goes only after a yes too, and nothing else can write to the browser's storage.
 claim before kitchen.forget_damaged(_) { dialog.confirm returned true }
 claim never uses Storage.set except [kitchen.change, kitchen.forget_damaged, Storage.set_file]

@@ -66,6 +66,21 @@ pub type Diary {
     every need in @ticks { (old @ticks).has(need) }
   }
   claim every method except [tick, untick, clear_spent_ticks] { @ticks == old @ticks }
+  // A dish stays turned down until he asks for it again or comes to miss it.
+  claim every method except [offer_again] {
+    every id in old @turned_down { @turned_down.has(id) or @missed_id == id }
+  }
+  // Only he can turn a dish down, here or in a copy, and never the one that he misses.
+  claim every method except [turn_down, bring_in] {
+    every id in @turned_down { (old @turned_down).has(id) }
+  }
+  claim every method {
+    if not is_among(old @missed_id, old @turned_down) { not is_among(@missed_id, @turned_down) }
+  }
+  // Nothing puts a dish on the plan while it's turned down.
+  claim every method {
+    every it in @plan { (old @plan).has(it) or not @turned_down.has(it.dish_id) }
+  }
 
 pub Diary is Json
 
@@ -91,6 +106,8 @@ spec fn has_ready(recipes: [Recipe], dish_id: Str, suppers: [Supper]) -> Bool {
     recipe.dish.id == dish_id and is_ready_for(recipe.dish, suppers)
   }
 }
+
+spec fn is_among(dish_id: Text?, ids: [Text]) -> Bool { dish_id is some(id) and ids.has(id) }
 
 spec fn is_replaced_at<T: Equal>(before: [T], after: [T], at: Int, item: T) -> Bool {
   after.size == before.size and every i in 0..before.size {
@@ -226,18 +243,39 @@ pub fn Diary.remove_card(edit self, id: Str) {
 
 // Coming to miss a dish undoes turning it down.
 pub fn Diary.miss(edit self, dish_id: Text?) {
+  claim @turned_down == (old @turned_down).filter(id => id != dish_id)
+  claim identical(self, Diary { ..old self, missed_id: dish_id, turned_down: @turned_down })
+
   @missed_id = dish_id
   @turned_down.retain(id => id != dish_id)
 }
 
 // The dish that he misses can't be turned down. One that's planned stays on the plan.
 pub fn Diary.turn_down(edit self, dish_id: Str) {
+  spec takes_effect = (old @missed_id) != dish_id and not (old @turned_down).has(dish_id)
+  claim every id: Text {
+    @turned_down.has(id) == ((old @turned_down).has(id) or (id == dish_id and takes_effect))
+  }
+
+  claim if takes_effect and (old @choice)?.dish_id == dish_id {
+    @choice is none
+  } else {
+    @choice == old @choice
+  }
+
+  claim identical(self, Diary { ..old self, turned_down: @turned_down, choice: @choice })
+
   if @missed_id == dish_id or @turned_down.has(dish_id) { return }
   @turned_down.push(dish_id)
   if @choice?.dish_id == dish_id { @choice = none }
 }
 
-pub fn Diary.offer_again(edit self, dish_id: Str) { @turned_down.retain(id => id != dish_id) }
+pub fn Diary.offer_again(edit self, dish_id: Str) {
+  claim @turned_down == (old @turned_down).filter(id => id != dish_id)
+  claim identical(self, Diary { ..old self, turned_down: @turned_down })
+
+  @turned_down.retain(id => id != dish_id)
+}
 
 spec fn is_sound(supper: Supper, today: Date) -> Bool {
   supper.day <= today and fits_in_address(supper.id)
@@ -279,6 +317,12 @@ pub fn Diary.bring_in(edit self, other: Diary, today: Date) {
 
   claim @missed_id == if old @missed_id is none { other.missed_id } else { old @missed_id }
   claim @plan == old @plan
+
+  // What either has turned down is turned down, apart from the dish that he misses.
+  claim every id: Text {
+    @missed_id == id
+      or @turned_down.has(id) == ((old @turned_down).has(id) or other.turned_down.has(id))
+  }
 
   // His choice ends if the copy turns that dish down, and otherwise stands.
   claim if old @choice is some(made)

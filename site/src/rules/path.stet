@@ -53,10 +53,43 @@ proof fn stuck_only_once_taught(dishes: [Dish], easier: [Dish], known: [Skill], 
   claim if teaches(dishes, skill) and is_stuck(easier, known) { known.has(skill) }
 }
 
+// The steps are easier dishes, each with one new skill, that bring the goal within reach.
+spec fn is_a_way(steps: [Step], goal: Dish, dishes: [Dish], shown: [Skill]) -> Bool {
+  adds_one_skill_each(steps, shown)
+    and (every step in steps { dishes.has(step.dish) and is_easier(step.dish, goal) })
+    and every a in goal.skills {
+      every b in goal.skills {
+        a == b
+          or is_known_by(a, shown, steps, steps.size)
+          or is_known_by(b, shown, steps, steps.size)
+      }
+    }
+}
+
+// Where one path gets stuck, no other has taught anything more.
+proof fn no_way_gets_further(
+  steps: [Step],
+  count: Int,
+  easier: [Dish],
+  shown: [Skill],
+  known: [Skill],
+) {
+  require 0 <= count <= steps.size and adds_one_skill_each(steps, shown)
+  require every step in steps { easier.has(step.dish) }
+  require is_stuck(easier, known) and every skill in shown { known.has(skill) }
+  claim every at in 0..count { known.has(steps[at].teaches) }
+
+  if count > 0 { no_way_gets_further(steps, count - 1, easier, shown, known) }
+}
+
 // Returns the dishes to make before the goal, or none if `dishes` offers no way there. As few of
 // them as can be are `turned_down`.
 fn path_to(goal: Dish, dishes: [Dish], shown: [Skill], turned_down: [Text] = []) -> List<Step>? {
   claim if teaches_every_skill(dishes) { result is not none }
+  claim every way: List<Step> {
+    if is_a_way(way, goal, dishes, shown) { result is not none }
+  }
+
   claim if result is some(steps) { adds_one_skill_each(steps, shown) }
 
   // Every step is easier than the goal.
@@ -94,6 +127,14 @@ fn path_to(goal: Dish, dishes: [Dish], shown: [Skill], turned_down: [Text] = [])
       if teaches(dishes, skill) and is_stuck(easier, known) { known.has(skill) }
     } by {
       stuck_only_once_taught(dishes, easier, known, skill)
+    }
+
+    prove every way: List<Step> {
+      if is_a_way(way, goal, dishes, shown) { not is_stuck(easier, known) }
+    } by {
+      if is_a_way(way, goal, dishes, shown) and is_stuck(easier, known) {
+        no_way_gets_further(way, way.size, easier, shown, known)
+      }
     }
 
     step = try next_step(goal, easier, known, distances, turned_down)
@@ -165,6 +206,15 @@ pub fn stops(goal: Dish, dishes: [Dish], shown: [Skill], turned_down: [Text] = [
       dishes.has(ahead[at].dish)
         and ahead[at].new_skill is not none
         and is_easier(ahead[at].dish, goal)
+    }
+  }
+
+  // No step is a dish that he has turned down, if there's any way at all through the others.
+  spec others = dishes.filter(dish => not turned_down.has(dish.id))
+  claim every way: List<Step> {
+    if is_a_way(way, goal, others, shown) {
+      result is some(ahead)
+        and every at in 0..ahead.size - 1 { not turned_down.has(ahead[at].dish.id) }
     }
   }
 

@@ -115,12 +115,47 @@ pub fn suggest(
     })
   }
 
+  prove found.count(it => it.is_planned or not turned_down.has(it.dish.id)) == on_offer.size
+  prove every dish in on_offer {
+    any it in found {
+      it.dish == dish and (it.is_planned or not turned_down.has(it.dish.id))
+    }
+  }
+
   day = history.next_supper_day(suppers, today)
+  offered = line_up(found, turned_down, outlook, day)
+  prove every it in offered { it.is_planned == planned.has(it.dish.id) }
+  prove every it in offered {
+    on_offer.is_empty() or not is_passed_over(it.dish.id, planned, turned_down)
+  }
+
+  offered.sorted_by(it => place_in_line(it.dish.id, chosen, planned))
+}
+
+// A dish that's turned down takes no turn from the others, even while it's planned.
+fn line_up(
+  found: [Suggestion],
+  turned_down: [Text],
+  outlook: Outlook,
+  day: Date,
+) -> List<Suggestion> {
+  spec count = found.count(it => it.is_planned or not turned_down.has(it.dish.id))
+  claim result.size == if count > 0 { count } else { min(found.size, 1) }
+  claim every it in result {
+    found.has(it) and (it.is_planned or not turned_down.has(it.dish.id) or count == 0)
+  }
+
+  claim every it in found {
+    if it.is_planned or not turned_down.has(it.dish.id) { result.has(it) }
+  }
+
   wanted = found.filter(it => not turned_down.has(it.dish.id))
   still_planned = found.filter(it => turned_down.has(it.dish.id) and it.is_planned)
-  offered = best_first(wanted, outlook, day) + still_planned
-  if offered.is_empty() { return best_first(found, outlook, day).first_items(1) }
-  offered.sorted_by(it => place_in_line(it.dish.id, chosen, planned))
+  if wanted.is_empty() and still_planned.is_empty() {
+    return best_first(found, outlook, day).first_items(1)
+  }
+
+  best_first(wanted, outlook, day) + still_planned
 }
 
 fn place_in_line(dish_id: Str, chosen: Text?, planned: [Text]) -> Int {
