@@ -248,6 +248,7 @@ pub proof fn there_is_always_a_path(
   require every dish in book.dishes { dishes.has(dish) }
   claim if stops(goal, dishes, shown, turned_down: turned_down) returns ahead { ahead is not none }
 
+  // The book teaches every skill, and his cards only add to it.
   prove every skill: Skill { teaches(dishes, skill) } by {
     more_dishes_teach_no_less(book.dishes, dishes, skill)
   }

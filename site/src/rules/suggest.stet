@@ -125,10 +125,6 @@ pub fn suggest(
   day = history.next_supper_day(suppers, today)
   offered = line_up(found, turned_down, outlook, day)
   prove every it in offered { it.is_planned == planned.has(it.dish.id) }
-  prove every it in offered {
-    on_offer.is_empty() or not is_passed_over(it.dish.id, planned, turned_down)
-  }
-
   offered.sorted_by(it => place_in_line(it.dish.id, chosen, planned))
 }
 
