@@ -1,6 +1,7 @@
 import test_tabs { BrowserTab, css, open_tab }
 import ./visits {
   open_usual_diary, turn_down, add_card, cooked, fill_in_supper, open_diary, plan_suppers, saved,
+  choose_copy, save_copy,
 }
 
 with test_tabs
@@ -128,7 +129,7 @@ test "a tab that another has overtaken goes on asking, and he recovers by a copy
   expect saved(tab).suppers.map(it => it.dish_name) == ["Beef stew", "Tomato soup", "Cheese omelet"]
 }
 
-const warning = "This browser couldn't save your last change. Before you close the page, go to Diary and save a copy."
+const warning = "This browser couldn't save your last change. Before you close the page, go to Diary and save a copy. A copy restores only new suppers and cards, so note any other change on paper."
 const warning_with_plan = "{warning} A copy doesn't keep your plan, so print the shopping list too."
 
 test "the warning says to print the list just while he has a plan" {
@@ -154,4 +155,20 @@ test "in the sample, the warning goes by his own plan and not by the sample's" {
   tab.click("Look around a sample diary")
   if not has_own_plan { plan_suppers(tab, 2) }
   expect tab.texts(css(".unsaved")) == [if has_own_plan { warning_with_plan } else { warning }]
+}
+
+test "he's told beforehand that a copy won't restore a corrected note" {
+  tab = open_usual_diary()
+  tab.set_storage_full(true)
+  tab.click("Diary")
+  tab.click("Change Boiled eggs and toast on Feb 20, 2027")
+  tab.type("A note for next time", "Try eight")
+  tab.click("Save in the diary")
+  expect tab.texts(css(".unsaved")) == [warning]
+
+  contents = save_copy(tab)
+  tab.set_storage_full(false)
+  expect choose_copy(tab, contents)
+    == "Added 0 suppers and 0 cards. Kept your own version of 1 supper and 0 cards that the copy has differently."
+  expect tab.texts(css(".note")) == ["Ten minutes is right"]
 }

@@ -84,6 +84,13 @@ pub fn remove_first_supper(tab: BrowserTab) {
   tab.click("Week")
 }
 
+// Returns the file's text.
+pub fn save_copy(tab: BrowserTab) -> Text {
+  tab.click("Diary")
+  tab.click("Save a copy")
+  (tab.downloads().last() else panic("nothing was downloaded")).text()
+}
+
 // Returns the report.
 pub fn choose_copy(tab: BrowserTab, contents: [u8]) -> Text {
   tab.visit("/diary")
