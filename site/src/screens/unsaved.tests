@@ -1,7 +1,9 @@
+import json
 import test_tabs { BrowserTab, css, open_tab }
+import ../rules/diary { Diary }
 import ./visits {
   open_usual_diary, turn_down, add_card, cooked, fill_in_supper, open_diary, plan_suppers, saved,
-  choose_copy, save_copy,
+  choose_copy, save_copy, fill_in_card, open_recipe, swap,
 }
 
 with test_tabs
@@ -41,6 +43,7 @@ type Change =
   | supper
   | correction
   | removal
+  | new_card
   | card
   | card_removal
   | choice
@@ -48,6 +51,19 @@ type Change =
   | copied_in
   | plan
   | turning_down
+  | offering_again
+  | swap
+  | take_off
+  | tick
+
+// A diary in which each Change can be made. It leaves the tab on a card's page.
+fn open_full_diary() -> BrowserTab {
+  tab = open_diary("/", [cooked(1, "omelet")])
+  turn_down(tab, "Pancakes for supper")
+  plan_suppers(tab, 2)
+  add_card(tab, "Scones", "Bake them")
+  tab
+}
 
 fn make(tab: BrowserTab, change: Change) {
   match change {
@@ -61,6 +77,11 @@ fn make(tab: BrowserTab, change: Change) {
       tab.click("Diary")
       tab.click("Remove Cheese omelet on Feb 1, 2027")
       tab.click("Remove it")
+    }
+    :new_card => {
+      tab.click("Dishes")
+      tab.click("Add a recipe card")
+      fill_in_card(tab, "Trifle", "Whisk it")
     }
     :card => {
       tab.click("Change this card")
@@ -76,8 +97,24 @@ fn make(tab: BrowserTab, change: Change) {
       tab.click(css(".other:first-child button"))
     }
     :goal => tab.click("I miss this one")
-    :plan => plan_suppers(tab, 2)
+    :plan => plan_suppers(tab, 4)
     :turning_down => tab.click("Not for me")
+    :offering_again => {
+      open_recipe(tab, "Pancakes for supper")
+      tab.click("Offer it again")
+    }
+    :swap => {
+      tab.click("Week")
+      swap(tab, tab.texts(css(".planned h3"))[1], "Scones")
+    }
+    :take_off => {
+      tab.click("Week")
+      tab.click("Take off {tab.texts(css(".planned h3"))[1]}")
+    }
+    :tick => {
+      tab.click("Week")
+      tab.click(css(".group:last-child li:last-child label"))
+    }
     :copied_in => {
       tab.click("Diary")
       contents = `{"suppers": [], "cards": [], "missed_id": "quiche"}`
@@ -90,8 +127,7 @@ fn make(tab: BrowserTab, change: Change) {
 test "whatever he changed, a reload asks exactly when the change wasn't saved" {
   set_time_limit(120s)
   is_full = each(true, false)
-  tab = open_diary("/", [cooked(1, "omelet")])
-  add_card(tab, "Scones", "Bake them")
+  tab = open_full_diary()
   before = saved(tab)
   tab.set_storage_full(is_full)
   make(tab, Change.all[each(0..Change.all.size)])
@@ -171,4 +207,20 @@ test "he's told beforehand that a copy won't restore a corrected note" {
   expect choose_copy(tab, contents)
     == "Added 0 suppers and 0 cards. Kept your own version of 1 supper and 0 cards that the copy has differently."
   expect tab.texts(css(".note")) == ["Ten minutes is right"]
+}
+
+test "whatever he changed, a copy restores it or he was told to note it on paper" {
+  set_time_limit(120s)
+  change = Change.all[each(0..Change.all.size)]
+  tab = open_full_diary()
+  tab.set_storage_full(true)
+  make(tab, change)
+  told = tab.texts(css(".unsaved"))
+  contents = save_copy(tab)
+  tab.set_storage_full(false)
+  _ = choose_copy(tab, contents)
+
+  is_restored = saved(tab) == json.decode<Diary>(contents)
+  if change is :supper | :new_card { expect is_restored }
+  expect is_restored or told == [warning_with_plan]
 }

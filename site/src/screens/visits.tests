@@ -47,6 +47,10 @@ pub fn fill_in_supper(tab: BrowserTab, dish_name: Str, outcome: Str, note: Str =
 // Leaves the tab on the new card's page.
 pub fn add_card(tab: BrowserTab, name: Str, method: Str) {
   tab.visit("/dishes/new")
+  fill_in_card(tab, name, method)
+}
+
+pub fn fill_in_card(tab: BrowserTab, name: Str, method: Str) {
   tab.type("What's the dish called?", name)
   tab.type("What does the card say to do?", method)
   tab.click("Save the card")
