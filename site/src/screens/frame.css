@@ -9,3 +9,8 @@
   .brand { font-size: 1.2rem }
   nav a { padding-inline: 0.45rem; column-gap: 0.3rem; font-size: 0.95rem }
 }
+
+/* The warning is long, and has to leave room for the screen under it. */
+@media (width < 46rem) {
+  .unsaved { padding: 0.6rem 0.75rem; font-size: 1.05rem; line-height: 1.3 }
+}

@@ -44,7 +44,7 @@ view Warnings() {
   if kitchen.has_save_failed {
     <p class="alert danger unsaved" role="alert">
       "This browser couldn't save your last change. Before you close the page, go to Diary and "
-      "save a copy."
+      "save a copy. A copy restores only new suppers and cards, so note any other change on paper."
       if kitchen.has_own_plan {
         " A copy doesn't keep your plan, so print the shopping list too."
       }
