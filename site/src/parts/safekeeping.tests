@@ -4,7 +4,7 @@ import time { Date }
 import ../rules/dish { Dish }
 import ../rules/recipe { Recipe }
 import ../rules/supper { Supper }
-import ../screens/visits { add_card, choose_copy, cooked, open_diary, saved, write_down }
+import ../screens/visits { add_card, choose_copy, cooked, diary_text, open_diary, saved, write_down }
 
 with test_tabs
 
@@ -150,10 +150,6 @@ test "he's told when a copy has a supper differently, and keeps his own" {
 
 const lumpy = Supper { ..cooked(2, "macaroni", outcome: :so_so, note: "Lumpy"), trouble: :sauce }
 const scones = Recipe { dish: Dish { id: "scones", name: "Scones", skills: [:oven, :pastry] } }
-
-fn diary_text(suppers: [Supper], cards: [Recipe]) -> Text {
-  `{"suppers":` + json.encode(suppers) + `,"cards":` + json.encode(cards) + "}"
-}
 
 // Each version gets an id of its own, and he has the original under every one of those ids.
 fn report_on(suppers: List<Supper>, cards: List<Recipe>) -> Text {

@@ -4,6 +4,7 @@ import test_tabs { BrowserTab, css, open_tab }
 import ../book/book
 import ../rules/diary { Diary }
 import ../rules/examples
+import ../rules/recipe { Recipe }
 import ../rules/supper { Outcome, Supper }
 
 // A supper from the book, on a day in February.
@@ -88,6 +89,10 @@ pub fn remove_first_supper(tab: BrowserTab) {
   tab.click("Week")
 }
 
+pub fn diary_text(suppers: [Supper], cards: [Recipe]) -> Text {
+  `{"suppers":` + json.encode(suppers) + `,"cards":` + json.encode(cards) + "}"
+}
+
 // Returns the file's text.
 pub fn save_copy(tab: BrowserTab) -> Text {
   tab.click("Diary")
@@ -98,6 +103,11 @@ pub fn save_copy(tab: BrowserTab) -> Text {
 // Returns the report.
 pub fn choose_copy(tab: BrowserTab, contents: [u8]) -> Text {
   tab.visit("/diary")
+  bring_in(tab, contents)
+}
+
+// This begins on Diary, so a test can get there without loading the page again.
+pub fn bring_in(tab: BrowserTab, contents: [u8]) -> Text {
   tab.add_file("copy.json", "application/json", contents)
   tab.type(css("input[type=file]"), "copy.json")
   tab.texts(css(".report"))[0]

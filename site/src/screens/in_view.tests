@@ -1,0 +1,73 @@
+// What he has to read is in the window, on a phone and on a desk. These tests run in Chromium.
+import test_tabs { BrowserTab, css, open_tab }
+import time { Date }
+import ../rules/dish { Dish }
+import ../rules/examples { march }
+import ../rules/recipe { Recipe }
+import ../rules/supper { Supper }
+import ./visits { bring_in, cooked, diary_text, open_usual_diary, plan_suppers }
+
+with test_tabs
+
+const warning = css(".unsaved")
+const report = css(".report")
+
+// Whether all of the target is in the window, and clear of all that stays put as the page scrolls.
+fn is_in_view(tab: BrowserTab, target: Str, height: Int = 800) -> Bool {
+  box = tab.bounding_box(target)
+  covers = tab.bounding_boxes(css(".shell > header, nav, .unsaved")).filter(it => it != box)
+  box.x >= 0.0
+    and box.x + box.width <= tab.bounding_box(css("html")).width
+    and box.y >= 0.0
+    and box.y + box.height <= F64(height)
+    and not covers.any(it => it.overlaps(box))
+}
+
+fn january_suppers(count: Int) -> List<Supper> {
+  List.filled_by(count, i => {
+    day = Date.of(2027, 1, 1 + i % 31) else panic("January has that day")
+    Supper { ..cooked(1, "omelet"), id: "january-{i}", day }
+  })
+}
+
+const early = Supper { ..cooked(1, "hash"), day: march(2) }
+const unfit = Recipe { dish: Dish { id: "trifle", name: "Trifle", skills: [] } }
+
+test "the report of a long copy is in view, and so is the warning if it couldn't be saved" {
+  set_time_limit(120s)
+  is_full = each(false, true)
+  tab = if is_full { open_usual_diary() } else { open_tab("/") }
+  tab.resize(each(390, 1280), 800)
+  tab.set_storage_full(is_full)
+  tab.click("Diary")
+  tab.focus("Bring in a copy")
+  expect bring_in(tab, diary_text(january_suppers(30) + [early], [unfit]))
+    == "Added 30 suppers and 0 cards. Left out 1 damaged card. Left out 1 supper dated after today, which is March 1, 2027 by this device's clock."
+  expect is_in_view(tab, report)
+  if is_full { expect is_in_view(tab, warning) }
+}
+
+test "the warning is in view with the dish that he chose, and leaves him the list to use" {
+  set_time_limit(120s)
+  tab = open_usual_diary()
+  tab.resize(each(390, 1280), 800)
+  tab.set_storage_full(true)
+  tab.click("Make this instead: Buttered spaghetti")
+  expect is_in_view(tab, warning)
+  expect is_in_view(tab, css(".best h2", text: "Buttered spaghetti"))
+
+  plan_suppers(tab, 4)
+  expect is_in_view(tab, warning)
+  expect tab.texts(warning)[0]
+    .ends_with("A copy doesn't keep your plan, so print the shopping list too.")
+  things = tab.texts(css(".item strong"))
+  ends: List<Text> = [things[0], things[things.size - 1]]
+  for thing in ends {
+    tab.click(css(".item strong", text: thing))
+    expect is_in_view(tab, warning)
+  }
+
+  expect tab.texts(css("input:checked + .item strong")) == ends
+  tab.click("Print the list")
+  expect is_in_view(tab, "Print the list")
+}
