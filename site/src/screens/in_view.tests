@@ -1,11 +1,13 @@
 // What he has to read is in the window, on a phone and on a desk. These tests run in Chromium.
+import json
 import test_tabs { BrowserTab, css, open_tab }
 import time { Date }
 import ../rules/dish { Dish }
 import ../rules/examples { march }
 import ../rules/recipe { Recipe }
 import ../rules/supper { Supper }
-import ./visits { bring_in, cooked, diary_text, open_usual_diary, plan_suppers }
+import ./unsaved { Change, make, open_full_diary }
+import ./visits { bring_in, cooked, diary_text, open_diary, open_usual_diary, plan_suppers }
 
 with test_tabs
 
@@ -70,4 +72,70 @@ test "the warning is in view with the dish that he chose, and leaves him the lis
   expect tab.texts(css("input:checked + .item strong")) == ends
   tab.click("Print the list")
   expect is_in_view(tab, "Print the list")
+}
+
+test "whatever he changed, the warning is in view" {
+  set_time_limit(120s)
+  tab = open_full_diary()
+  tab.resize(each(390, 1280), 800)
+  tab.set_storage_full(true)
+  make(tab, Change.all[each(0..Change.all.size)])
+  expect is_in_view(tab, warning)
+}
+
+test "however long the diary and the report, all of the report is in view" {
+  set_time_limit(120s)
+  his = january_suppers(each(1, 12))
+  tab = open_diary("/", his)
+  tab.resize(each(390, 1280), 800)
+  is_full = each(false, true)
+  tab.set_storage_full(is_full)
+  plan_suppers(tab, 2)
+  tab.click("Diary")
+
+  // This has something for every sentence that a report can have.
+  changed = Supper { ..his[0], note: "Changed" }
+  longest = json.merged(
+    diary_text([changed, early, Supper { ..changed, id: "" }] + january_suppers(50), [unfit]),
+    `{"missed_id": "baked-salmon", "turned_down": ["quiche", "beef-stew"]}`,
+  )
+  for contents in [longest, "Dear Walter", "Dear Walter"] {
+    tab.focus("Write down a supper")
+    _ = bring_in(tab, contents)
+    expect is_in_view(tab, report)
+    if is_full { expect is_in_view(tab, warning) }
+  }
+}
+
+test "on every screen, the warning stays in view and covers nothing that he moves to" {
+  set_time_limit(120s)
+  (width, height) = each((390, 800), (1280, 800), (800, 360))
+  tab = open_usual_diary()
+  tab.resize(width, height)
+  tab.set_storage_full(true)
+  plan_suppers(tab, 2)
+  for link in ["Today", "Show me the recipe", "Week", "Path", "Dishes", "Diary"] {
+    tab.click(link)
+    tab.scroll_by(css("h1"), 0.0, 10_000.0)
+    expect is_in_view(tab, warning, height: height)
+
+    // Going up the page is what would bring a control in under the warning.
+    tab.focus("Diary")
+    controls = css("main :is(a, button, select, input:not([type=file]))")
+    count = min(tab.count(controls), 12)
+    for _ in 0..count { tab.press("tab") }
+    for _ in 0..count {
+      expect not tab.bounding_box(css(":focus")).overlaps(tab.bounding_box(warning))
+      tab.press("shift+tab")
+    }
+  }
+}
+
+test "what's wrong with a form is in view, though he pressed Enter at the top of it" {
+  set_time_limit(120s)
+  (address, field) = each(("/dishes/new", "What's the dish called?"), ("/supper", "Went well"))
+  tab = open_tab(address)
+  tab.resize(each(390, 1280), 800)
+  tab.press_in(field, "enter")
+  expect is_in_view(tab, css("form .alert"))
 }

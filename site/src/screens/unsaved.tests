@@ -39,7 +39,7 @@ test "once a later save has taken in the unsaved supper, a reload asks nothing" 
   expect tab.texts(css(".entry h3")) == ["Beef stew", "Tomato soup"]
 }
 
-type Change =
+pub type Change =
   | supper
   | correction
   | removal
@@ -57,7 +57,7 @@ type Change =
   | tick
 
 // A diary in which each Change can be made. It leaves the tab on a card's page.
-fn open_full_diary() -> BrowserTab {
+pub fn open_full_diary() -> BrowserTab {
   tab = open_diary("/", [cooked(1, "omelet")])
   turn_down(tab, "Pancakes for supper")
   plan_suppers(tab, 2)
@@ -65,7 +65,7 @@ fn open_full_diary() -> BrowserTab {
   tab
 }
 
-fn make(tab: BrowserTab, change: Change) {
+pub fn make(tab: BrowserTab, change: Change) {
   match change {
     :supper => cook(tab, "Tomato soup")
     :correction => {
