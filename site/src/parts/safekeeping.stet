@@ -14,9 +14,15 @@ pub view Safekeeping() {
   var report = ""
   live is_empty = kitchen.suppers.is_empty() and kitchen.current.cards.is_empty()
 
+  // The suppers that a copy adds push the report down the page.
+  fn tell(words: Text) {
+    @report = words
+    Window.scroll_into_view("report")
+  }
+
   fn save_copy() {
     Files.download(File([json.encode(kitchen.current)], "dish-diary-{calendar.today}.json"))
-    @report = "Look for the copy in your downloads."
+    tell("Look for the copy in your downloads.")
   }
 
   action bring_in(file: File) {
@@ -29,9 +35,9 @@ pub view Safekeeping() {
       kitchen.bring_in(other)
       new_suppers = (kitchen.suppers.size - suppers).with_noun("supper", "suppers")
       new_cards = (kitchen.current.cards.size - cards).with_noun("card", "cards")
-      @report = "Added {new_suppers} and {new_cards}.{kept}{left_out_of(other)}"
+      tell("Added {new_suppers} and {new_cards}.{kept}{left_out_of(other)}")
     } else {
-      @report = "That file isn't a copy of a diary, so nothing was changed."
+      tell("That file isn't a copy of a diary, so nothing was changed.")
     }
   }
 
@@ -53,7 +59,7 @@ pub view Safekeeping() {
       >
         "Bring in a copy"
       </uploads.FileButton>
-      <p class="report" role="status">{@report}</p>
+      <p class="report" id="report" role="status">{@report}</p>
     </div>
   </aside>
 }

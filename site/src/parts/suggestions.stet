@@ -32,7 +32,7 @@ view BestSuggestion(suggestion: Suggestion) {
       <p class="eyebrow">
         if kitchen.next_day == calendar.today { "For tonight" } else { "For tomorrow" }
       </p>
-      <h2>{suggestion.dish.name}</h2>
+      <h2 id="best-name">{suggestion.dish.name}</h2>
       <p class="muted">{kitchen.recipe_for(id)?.takes else ""}</p>
       <PlanMark suggestion={suggestion}/>
     </div>
@@ -82,6 +82,9 @@ action choose(dish_id: Text) {
   kitchen.choose(dish_id)
   Window.focus("best")
   Window.scroll_into_view("best")
+
+  // On a phone there may be no room for all of it, and the name matters most.
+  Window.scroll_into_view("best-name")
 }
 
 fn explain(suggestion: Suggestion) -> Text {

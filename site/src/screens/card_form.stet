@@ -72,7 +72,7 @@ view CardForm(original: Recipe, back: Href) {
 
   fn save() {
     @has_tried_saving = true
-    if problem_with(@card.dish) is not none { return }
+    if problem_with(@card.dish) is not none { return Window.scroll_into_view("problem") }
     kitchen.save_card(@opened, @card) catch _ { panic("the form has checked the card") }
     router.replace("/dishes/{original.dish.id}")
   }
@@ -99,7 +99,7 @@ view CardForm(original: Recipe, back: Href) {
     <SkillPicker skills={@skills} on.toggle={@settled[value] = not @skills.has(value)}/>
     <PicturePicker picture={edit @picture}/>
     if @has_tried_saving and problem_with(@card.dish) is some(problem) {
-      <p class="alert danger" role="alert">{problem}</p>
+      <p class="alert danger" id="problem" role="alert">{problem}</p>
     }
     <footer>
       <a class="button" href={back}>"Cancel"</a>

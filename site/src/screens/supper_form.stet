@@ -102,6 +102,7 @@ view SupperForm(
   fn save() {
     // If it can't be saved, `problem` says why.
     @has_tried_saving = true
+    if @problem is not none { Window.scroll_into_view("problem") }
     kitchen.write(@opened, entry() else return) catch _ { return }
     if not kitchen.has_save_failed { toasts.show("It's in the diary.", kind: :success) }
     router.replace(back)
@@ -126,7 +127,7 @@ view SupperForm(
       <input type="date" max="{calendar.today}" value={edit @day}/>
     </label>
     if @has_tried_saving and @problem is some(problem) {
-      <p class="alert danger" role="alert">{problem}</p>
+      <p class="alert danger" id="problem" role="alert">{problem}</p>
     }
     <footer>
       <a class="button" href={back}>"Cancel"</a>

@@ -12,9 +12,3 @@
   .week { grid-template-columns: 1fr }
   .to-list { display: inline-flex }
 }
-
-/* He may be far down the list when a tick fails to save. */
-:global(main:has(#shopping) .unsaved) { position: sticky; top: 4rem; z-index: 1 }
-
-/* The warning tells him to print the list, so the link to it leaves that button in the clear. */
-:global(main:has(.unsaved) #shopping) { scroll-margin-top: 13rem }
