@@ -3,7 +3,7 @@ import test_tabs { BrowserTab, css, in_row, open_tab, role }
 import ../rules/diary { Diary }
 import ./visits {
   choose_copy, cooked, open_diary, open_plan_of, plan_suppers, open_recipe, open_usual_diary, saved,
-  turn_down, write_down,
+  save_copy, turn_down, write_down,
 }
 
 with test_tabs
@@ -237,17 +237,33 @@ test "a copy adds the dishes that it has turned down, apart from the one that he
   set_time_limit(120s)
   tab = open_usual_diary()
   for name in [salmon, stew] { turn_down(tab, name) }
-  tab.click("Diary")
-  tab.click("Save a copy")
-  contents = tab.downloads()[0].body
+  contents = save_copy(tab)
 
   empty = open_tab("/", browser: "tablet")
-  _ = choose_copy(empty, contents)
+  expect choose_copy(empty, contents)
+    == "Added 2 suppers and 0 cards. The dish you miss is now Shepherd's pie. Turned down 2 dishes."
+  expect choose_copy(empty, contents) == "Added 0 suppers and 0 cards."
   expect shelved(empty) == [salmon, stew]
 
   other = open_tab("/dishes/beef-stew", browser: "phone")
   other.click("I miss this one")
   turn_down(other, "Pancakes for supper")
-  _ = choose_copy(other, contents)
+  expect choose_copy(other, contents) == "Added 2 suppers and 0 cards. Turned down 1 dish."
   expect shelved(other) == [salmon, "Pancakes for supper"]
+}
+
+test "an old copy doesn't have him miss a dish that he has since turned down" {
+  set_time_limit(120s)
+  tab = open_usual_diary()
+  open_recipe(tab, salmon)
+  tab.click("I miss this one")
+  contents = save_copy(tab)
+  tab.visit("/path/choose")
+  tab.click("None for now")
+  turn_down(tab, salmon)
+
+  expect choose_copy(tab, contents) == "Added 0 suppers and 0 cards."
+  expect shelved(tab) == [salmon]
+  tab.click("Path")
+  expect tab.is_visible("Is there a dish you miss?")
 }
