@@ -43,11 +43,11 @@ claim before kitchen.put_in_place(_, now) {
   every need in now.ticks { now.is_on_plan(need) }
 }
 
-// No change forgets that he turned a dish down, unless he asked for it again or now misses it.
+// No change forgets that he turned a dish down, unless he asked for it again or picked it to miss.
 claim before kitchen.put_in_place(was, now) {
   every id in was.turned_down {
     now.turned_down.has(id)
-      or now.missed_id == id
+      or (now.missed_id == id and any Diary.miss(_, picked) returned _ { picked == id })
       or any Diary.offer_again(_, asked) returned _ { asked == id }
   }
 }

@@ -4,7 +4,9 @@ import time { Date }
 import ../rules/dish { Dish }
 import ../rules/recipe { Recipe }
 import ../rules/supper { Supper }
-import ../screens/visits { add_card, choose_copy, cooked, diary_text, open_diary, saved, write_down }
+import ../screens/visits {
+  add_card, choose_copy, cooked, diary_text, open_diary, saved, write_down,
+}
 
 with test_tabs
 

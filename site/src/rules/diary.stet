@@ -66,9 +66,9 @@ pub type Diary {
     every need in @ticks { (old @ticks).has(need) }
   }
   claim every method except [tick, untick, clear_spent_ticks] { @ticks == old @ticks }
-  // A dish stays turned down until he asks for it again or comes to miss it.
-  claim every method except [offer_again] {
-    every id in old @turned_down { @turned_down.has(id) or @missed_id == id }
+  // A dish stays turned down until he asks for it again or says that he misses it.
+  claim every method except [offer_again, miss] {
+    every id in old @turned_down { @turned_down.has(id) }
   }
   // Only he can turn a dish down, here or in a copy, and never the one that he misses.
   claim every method except [turn_down, bring_in] {

@@ -1,9 +1,12 @@
 import json
+import random
 import test_tabs { BrowserTab, css, in_row, open_tab, role }
 import ../rules/diary { Diary }
+import ../rules/dish { Dish }
+import ../rules/recipe { Recipe }
 import ./visits {
-  choose_copy, cooked, open_diary, open_plan_of, plan_suppers, open_recipe, open_usual_diary, saved,
-  save_copy, turn_down, write_down,
+  bring_in, choose_copy, cooked, open_diary, open_plan_of, plan_suppers, open_recipe,
+  open_usual_diary, saved, save_copy, turn_down, write_down,
 }
 
 with test_tabs
@@ -266,4 +269,63 @@ test "an old copy doesn't have him miss a dish that he has since turned down" {
   expect shelved(tab) == [salmon]
   tab.click("Path")
   expect tab.is_visible("Is there a dish you miss?")
+}
+
+// The card may or may not be there, and no dish has the last id.
+const drawn_ids: List<Text> = ["baked-salmon", "beef-stew", "gravy", "nothing"]
+
+fn random_diary(seed: Int) -> Diary {
+  var rng = random.new(seed), diary = Diary()
+  if rng.below(2) == 0 {
+    diary.save_card(Recipe { dish: Dish { id: "gravy", name: "Gravy", skills: [:sauce] } })
+  }
+
+  if rng.below(2) == 0 { diary.miss(drawn_ids[rng.below(drawn_ids.size)]) }
+  for id in drawn_ids {
+    if rng.below(2) == 0 { diary.turn_down(id) }
+  }
+
+  diary
+}
+
+fn missed(tab: BrowserTab) -> Text? {
+  tab.click("Path")
+  tab.texts(css(".spread h1")).first()
+}
+
+test "whatever either diary has, the report says what the copy did to Path and to Not for me" {
+  set_time_limit(120s)
+  seed = each(0..16)
+  his = random_diary(2 * seed)
+  tab = open_tab("/")
+  tab.store(:unsent, "diary", json.encode(his))
+  (had_missed, had_shelved) = (missed(tab), shelved(tab))
+  report = choose_copy(tab, json.encode(random_diary(2 * seed + 1)))
+  (now_missed, now_shelved) = (missed(tab), shelved(tab))
+  expect had_shelved.all(name => now_shelved.has(name))
+
+  var ending = ""
+  if now_missed is some(name) and now_missed != had_missed {
+    ending.add(" The dish you miss is now {name}.")
+  }
+
+  // If the copy only brings back a card that he had turned down, that was his own doing.
+  count = now_shelved.count(
+    name => not had_shelved.has(name) and not (name == "Gravy" and his.turned_down.has("gravy"))
+  )
+  if count > 0 {
+    ending.add(" Turned down {count} {if count == 1 { "dish" } else { "dishes" }}.")
+  }
+
+  expect report.cut('.').1 == ending
+}
+
+test "the report doesn't credit a copy with what another tab did" {
+  tab = open_tab("/diary")
+  var elsewhere = Diary()
+  elsewhere.miss("beef-stew")
+  elsewhere.turn_down("quiche")
+  tab.store(:unsent, "diary", json.encode(elsewhere), is_heard: false)
+  expect bring_in(tab, `{"suppers": [], "cards": [], "turned_down": ["quiche", "hash"]}`)
+    == "Added 0 suppers and 0 cards. Turned down 1 dish."
 }
