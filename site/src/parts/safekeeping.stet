@@ -7,6 +7,7 @@ import ../rules/address { fits_in_address }
 import ../rules/card { can_be_card }
 import ../rules/diary { Diary }
 import ../rules/differences
+import ../rules/recipe { find_recipe }
 import ../state/calendar
 import ../state/kitchen
 
@@ -30,12 +31,8 @@ pub view Safekeeping() {
 
     text = await Files.read_text(file)
     if text is some(contents) and json.try_decode<Diary>(contents) is some(other) {
-      (suppers, cards) = (kitchen.suppers.size, kitchen.current.cards.size)
-      kept = kept_from(other)
-      kitchen.bring_in(other)
-      new_suppers = (kitchen.suppers.size - suppers).with_noun("supper", "suppers")
-      new_cards = (kitchen.current.cards.size - cards).with_noun("card", "cards")
-      tell("Added {new_suppers} and {new_cards}.{kept}{left_out_of(other)}")
+      before = kitchen.bring_in(other)
+      tell(added_to(before) + kept_from(before, other) + left_out_of(other) + dishes_since(before))
     } else {
       tell("That file isn't a copy of a diary, so nothing was changed.")
     }
@@ -64,9 +61,15 @@ pub view Safekeeping() {
   </aside>
 }
 
-fn kept_from(other: Diary) -> Text {
-  suppers = differences.count_suppers(kitchen.current, other)
-  cards = differences.count_cards(kitchen.current, other)
+fn added_to(before: Diary) -> Text {
+  suppers = (kitchen.suppers.size - before.suppers.size).with_noun("supper", "suppers")
+  cards = (kitchen.current.cards.size - before.cards.size).with_noun("card", "cards")
+  "Added {suppers} and {cards}."
+}
+
+fn kept_from(before: Diary, other: Diary) -> Text {
+  suppers = differences.count_suppers(before, other)
+  cards = differences.count_cards(before, other)
   if suppers == 0 and cards == 0 { return "" }
   counts = "{suppers.with_noun("supper", "suppers")} and {cards.with_noun("card", "cards")}"
   " Kept your own version of {counts} that the copy has differently."
@@ -88,6 +91,23 @@ fn left_out_of(other: Diary) -> Text {
   if early > 0 {
     words.add(" Left out {early.with_noun("supper", "suppers")} dated after today,")
     words.add(" which is {locale.date(calendar.today, :long)} by this device's clock.")
+  }
+
+  words
+}
+
+// A copy may miss or turn down a card that isn't here, so this goes by the dishes that are listed.
+fn dishes_since(before: Diary) -> Text {
+  var words = ""
+  had_goal = before.missed_id is some(id) and find_recipe(before.recipes(), id) is not none
+  if not had_goal and kitchen.goal is some(goal) {
+    words.add(" The dish you miss is now {goal.name}.")
+  }
+
+  count =
+    kitchen.dishes.count(it => kitchen.is_turned_down(it.id) and not before.turned_down.has(it.id))
+  if count > 0 {
+    words.add(" Turned down {count.with_noun("dish", "dishes")}.")
   }
 
   words

@@ -20,7 +20,8 @@ test "a copy carries the diary to another device, and keeps what's there" {
 
   tab = open_tab("/", browser: "tablet")
   write_down(tab, "Tomato soup", "Went well")
-  expect choose_copy(tab, contents) == "Added 2 suppers and 1 card."
+  expect choose_copy(tab, contents)
+    == "Added 2 suppers and 1 card. The dish you miss is now Bacon quiche."
   expect choose_copy(tab, contents) == "Added 0 suppers and 0 cards."
   expect tab.texts(css(".entry h3, .note"))
     == ["Tomato soup", "Corned beef hash", "Cheese omelet", "Lovely"]

@@ -315,7 +315,13 @@ pub fn Diary.bring_in(edit self, other: Diary, today: Date) {
   // A note that comes in never displaces one of his from the same day.
   claim history.keeps_his_ahead(@suppers, @behind, (old @suppers).size)
 
-  claim @missed_id == if old @missed_id is none { other.missed_id } else { old @missed_id }
+  // He takes the copy's dish to miss only if he has none, and hasn't turned that one down.
+  claim if old @missed_id is none and not is_among(other.missed_id, old @turned_down) {
+    @missed_id == other.missed_id
+  } else {
+    @missed_id == old @missed_id
+  }
+
   claim @plan == old @plan
 
   // What either has turned down is turned down, apart from the dish that he misses.
@@ -360,7 +366,10 @@ pub fn Diary.bring_in(edit self, other: Diary, today: Date) {
     if not @cards.any(it => it.dish.id == card.dish.id) { @cards.push(card) }
   }
 
-  if @missed_id is none { @miss(other.missed_id) }
+  if @missed_id is none and other.missed_id is some(id) and not @turned_down.has(id) {
+    @missed_id = id
+  }
+
   for id in other.turned_down { @turn_down(id) }
 }
 

@@ -229,12 +229,12 @@ test "a tab that's behind can't turn a dish down twice, or turn down the one tha
   expect diary.turned_down == ["soup"]
 }
 
-test "a copy that turns down his choice ends it, and one that gives him a dish to miss undoes that" {
+test "a copy that turns down his choice ends it, and can't have him miss one that he turned down" {
   var diary = Diary { suppers: [], cards: [], turned_down: ["stew", "hash"] }
   diary.choice = Choice { dish_id: "soup", day: february(5) }
   other = Diary { suppers: [], cards: [], missed_id: "stew", turned_down: ["soup", "hash", "soup"] }
   diary.bring_in(other, february(5))
-  expect diary == Diary { suppers: [], cards: [], missed_id: "stew", turned_down: ["hash", "soup"] }
+  expect diary == Diary { suppers: [], cards: [], turned_down: ["stew", "hash", "soup"] }
 }
 
 test "a card that he removes is still turned down if an older copy brings it back" {

@@ -108,19 +108,22 @@ pub fn open_sample() { @sample_diary = sample.diary_until(calendar.today) }
 
 pub fn close_sample() { @sample_diary = none }
 
-fn change<E>(make_change: pure fn(edit Diary) fails E) {
+fn change<R: Owned, E>(make_change: pure fn(edit Diary) -> R fails E) -> R {
   if edit @sample_diary is some(opened) {
-    make_change(edit opened)
+    answer = make_change(edit opened)
     opened.clear_spent_ticks()
+    answer
   } else {
-    @store.change(saved => {
+    answer = @store.change(saved => {
       var changed = copy saved
-      make_change(edit changed)
+      made = make_change(edit changed)
       changed.clear_spent_ticks()
       put_in_place(edit saved, changed)
+      made
     })
 
     look_for_damage()
+    answer
   }
 }
 
@@ -153,9 +156,14 @@ pub fn save_card(opened: Recipe, edited: Recipe) {
 
 pub fn remove_card(id: Str) { change(it => it.remove_card(id)) }
 
-pub fn bring_in(other: Diary) {
+// Returns the diary that the copy went into, which may be newer than the one that this tab had.
+pub fn bring_in(other: Diary) -> Diary {
   today = calendar.today
-  change(it => it.bring_in(other, today))
+  change(it => {
+    before = copy it
+    it.bring_in(other, today)
+    before
+  })
 }
 
 pub fn plan_suppers(count: SupperCount) {
