@@ -1,9 +1,10 @@
 import json
 import test_tabs { css, open_tab }
-import ../rules/diary { Diary }
+import ../rules/diary { Choice, Diary }
 import ../rules/dish { Dish }
 import ../rules/examples { march }
 import ../rules/recipe { Recipe }
+import ../rules/supper { Supper }
 import ./visits { choose_copy, cooked, saved }
 
 with test_tabs
@@ -81,4 +82,61 @@ test "a missed card that was damaged is named only once a mended copy brings it"
   expect choose_copy(tab, mended)
     == "Added 0 suppers and 1 card. The dish you miss is now Ruth's gravy."
   expect saved(tab).cards == [gravy]
+}
+
+// This has something in each part of a diary.
+fn full_copy() -> Diary {
+  var diary = usual_copy()
+  diary.write(Supper { ..eggs, id: "earlier", day: cooked(1, "hash").day }, cooked(1, "hash").day)
+  diary.tick(diary.needs_to_buy()[..1])
+  diary.miss("quiche")
+  for id in ["omelet", "beef-stew"] { diary.turn_down(id) }
+  diary.choice = Choice { dish_id: "hash", day: march(1) }
+  diary
+}
+
+// The path to each value that's inside `tree`, at any depth.
+fn paths_in(tree: json.Tree) -> List<List<Text>> {
+  parts: List<(Text, json.Tree)> = match tree {
+    :list(items) => List.filled_by(items.size, i => ("{i}", items[i]))
+    :object(it) => List.filled_by(it.names.size, i => (it.names[i], it.values[i]))
+    else => []
+  }
+
+  var paths = List<List<Text>>()
+  for (step, part) in parts {
+    paths.push([step])
+    for rest in paths_in(part) { paths.push([step] + rest) }
+  }
+
+  paths
+}
+
+test "wherever a copy is damaged, only that entry is lost, and a supper or a card is counted" {
+  whole = full_copy()
+  expect whole.behind.size == 1 and whole.plan.size == 1 and whole.ticks.size == 1
+  var tree = json.parse(json.encode(whole)).tree()
+  paths = paths_in(tree).filter(it => it != ["suppers"] and it != ["cards"])
+  path = paths[each(0..paths.size)]
+
+  // No part of a diary can be a Bool.
+  expect tree.put_at(path.map(step => step[..]), :bool(true))
+  tab = open_tab("/")
+  report = choose_copy(tab, tree.json())
+  kept = saved(tab)
+
+  var suppers = whole.suppers, cards = whole.cards, turned_down = whole.turned_down
+  match (path[0][..], path.get(1)?.to_int()) {
+    ("suppers", some(at)) => _ = suppers.remove(at)
+    ("cards", some(at)) => _ = cards.remove(at)
+    ("turned_down", some(at)) => _ = turned_down.remove(at)
+    ("turned_down", none) => turned_down.clear()
+    else => {}
+  }
+
+  expect kept.suppers == suppers and kept.cards == cards and kept.turned_down == turned_down
+  expect kept.missed_id == if path[0] == "missed_id" { none } else { whole.missed_id }
+  if path[0] != "suppers" and path[0] != "behind" { expect kept.behind == whole.behind }
+  expect report.contains("Left out 1 damaged supper.") == (path[0] == "suppers")
+  expect report.contains("Left out 1 damaged card.") == (path[0] == "cards")
 }
