@@ -5,6 +5,7 @@ import locale
 import uploads
 import ../rules/address { fits_in_address }
 import ../rules/card { can_be_card }
+import ../rules/copy_file { CopyFile }
 import ../rules/diary { Diary }
 import ../rules/differences
 import ../rules/recipe { find_recipe }
@@ -30,9 +31,15 @@ pub view Safekeeping() {
     queue if running
 
     text = await Files.read_text(file)
-    if text is some(contents) and json.try_decode<Diary>(contents) is some(other) {
+    if text is some(contents) and json.try_decode<CopyFile>(contents) is some(copied) {
+      other = Diary.from_copy(copied)
       before = kitchen.bring_in(other)
-      tell(added_to(before) + kept_from(before, other) + left_out_of(other) + dishes_since(before))
+      tell(
+        added_to(before)
+          + kept_from(before, other)
+          + left_out_of(copied, other)
+          + dishes_since(before)
+      )
     } else {
       tell("That file isn't a copy of a diary, so nothing was changed.")
     }
@@ -75,14 +82,15 @@ fn kept_from(before: Diary, other: Diary) -> Text {
   " Kept your own version of {counts} that the copy has differently."
 }
 
-fn left_out_of(other: Diary) -> Text {
+// `other` is what could be read of the file.
+fn left_out_of(file: CopyFile, other: Diary) -> Text {
   var words = ""
-  unfit = other.cards.count(it => not can_be_card(it.dish))
+  unfit = file.cards.size - other.cards.count(it => can_be_card(it.dish))
   if unfit > 0 {
     words.add(" Left out {unfit.with_noun("damaged card", "damaged cards")}.")
   }
 
-  damaged = other.suppers.count(it => not fits_in_address(it.id))
+  damaged = file.suppers.size - other.suppers.count(it => fits_in_address(it.id))
   if damaged > 0 {
     words.add(" Left out {damaged.with_noun("damaged supper", "damaged suppers")}.")
   }

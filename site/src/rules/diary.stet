@@ -5,6 +5,7 @@ import ../book/book
 import ./address { fits_in_address }
 import ./behind { Behind, overtaken_by, ties_between }
 import ./card { can_be_card, has_its_own_page, is_in_book }
+import ./copy_file { CopyFile, entries_of, readable }
 import ./history
 import ./need { Item, Need, needs_of, needs_of_all, ticks_that_stand }
 import ./plan { Planned, SupperCount, is_planned, is_sound_plan, top_up }
@@ -88,6 +89,28 @@ pub data DayHasNotCome {}
 pub data UnfitCard {}
 
 pub fn Diary.new() -> Diary { Diary { suppers: [], cards: [] } }
+
+// All that can be read of a copy, to give to `bring_in`.
+pub fn Diary.from_copy(file: CopyFile) -> Diary {
+  // It has each supper and card that can be read, whatever else is damaged, and no others.
+  claim every supper: Supper {
+    result.suppers.has(supper)
+      == any entry in file.suppers { json.try_decode<Supper>(entry.text()) == supper }
+  }
+
+  claim every card: Recipe {
+    result.cards.has(card)
+      == any entry in file.cards { json.try_decode<Recipe>(entry.text()) == card }
+  }
+
+  Diary {
+    suppers: readable<Supper>(file.suppers),
+    cards: readable<Recipe>(file.cards),
+    missed_id: if file.missed_id is some(id) { json.try_decode<Text>(id.text()) } else { none },
+    behind: readable<Behind>(entries_of(file.behind)),
+    turned_down: readable<Text>(entries_of(file.turned_down)),
+  }
+}
 
 spec fn has_each_supper_once(suppers: [Supper]) -> Bool {
   every later in 0..suppers.size {
@@ -544,7 +567,7 @@ pub fn Diary.chosen_id(self, today: Date) -> Text? {
   if @suppers.any(supper => choice.day <= supper.day <= today) { none } else { choice.dish_id }
 }
 
-// A copy that he saves reads back as the diary that it was, and so does what the browser keeps.
+// What the browser keeps reads back as the diary that it was.
 pub proof fn a_saved_diary_reads_back(diary: Diary) {
   claim json.try_decode<Diary>(json.encode(diary)) == diary
 }

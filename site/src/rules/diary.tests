@@ -246,3 +246,10 @@ test "a card that he removes is still turned down if an older copy brings it bac
   diary.bring_in(older, february(5))
   expect diary.cards.size == 1 and diary.turned_down == ["soup"]
 }
+
+test "reading a sound copy an entry at a time loses nothing that would come in" (other: Diary) {
+  var from_file = Diary(), expected = Diary()
+  from_file.bring_in(Diary.from_copy(json.decode<CopyFile>(json.encode(other))), february(9))
+  expected.bring_in(other, february(9))
+  expect from_file == expected
+}

@@ -47,6 +47,12 @@ test "a card with an unknown skill is left out, and a damaged plan keeps nothing
   expect choose_copy(open_tab("/"), contents) == report
 }
 
+test "an entry that's null, or has a part twice, is damaged too, however the file is laid out" {
+  contents = damaged_copy(`"suppers":[`, `"suppers":[null,{"id":"a","id":"b"},`)
+  expect choose_copy(open_tab("/"), each(copy contents, json.pretty(contents)))
+    == "Added 2 suppers and 1 card. Left out 2 damaged suppers."
+}
+
 test "a copy that's cut short, or lacks either list, is refused" {
   whole = json.encode(usual_copy())
   contents = each(
