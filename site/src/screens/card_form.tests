@@ -1,5 +1,5 @@
 import test_tabs { css, in_row, open_tab, role }
-import ./visits { add_card, saved, write_down }
+import ./visits { add_card, fill_in_card, saved, write_down }
 
 with test_tabs
 
@@ -39,6 +39,22 @@ test "a card needs a name of its own and a skill" {
   tab.click(role(:checkbox, "Using the oven"))
   tab.click("Save the card")
   expect tab.is_visible("Tick at least one skill.") and saved(tab).cards.is_empty()
+}
+
+test "a name of just an invisible character is no name, on a new card or a changed one" {
+  name = each("\u{200b}", "\u{200d}", "\u{2060}")
+  tab = open_tab("/")
+  if each(false, true) {
+    add_card(tab, "Scones", "Bake them")
+    tab.click("Change this card")
+  } else {
+    tab.visit("/dishes/new")
+  }
+
+  before = saved(tab)
+  fill_in_card(tab, name, "Chop it.")
+  expect tab.is_visible("Give the dish a name.") and saved(tab) == before
+  expect tab.value("What does the card say to do?") == "Chop it."
 }
 
 test "changing or removing a card leaves what he showed by making it" {
