@@ -5,6 +5,7 @@ import unicode
 import ../book/advice
 import ../book/book
 import ../pictures/dish_picture { DishPicture }
+import ../rules/card { problem_with }
 import ../rules/clues
 import ../rules/dish { Dish }
 import ../rules/recipe { Picture, Recipe }
@@ -72,7 +73,10 @@ view CardForm(original: Recipe, back: Href) {
 
   fn save() {
     @has_tried_saving = true
-    if problem_with(@card.dish) is not none { return Window.scroll_into_view("problem") }
+    if problem_with(@card.dish, kitchen.dishes) is not none {
+      return Window.scroll_into_view("problem")
+    }
+
     kitchen.save_card(@opened, @card) catch _ { panic("the form has checked the card") }
     router.replace("/dishes/{original.dish.id}")
   }
@@ -98,7 +102,7 @@ view CardForm(original: Recipe, back: Href) {
     </label>
     <SkillPicker skills={@skills} on.toggle={@settled[value] = not @skills.has(value)}/>
     <PicturePicker picture={edit @picture}/>
-    if @has_tried_saving and problem_with(@card.dish) is some(problem) {
+    if @has_tried_saving and problem_with(@card.dish, kitchen.dishes) is some(problem) {
       <p class="alert danger" id="problem" role="alert">{problem}</p>
     }
     <footer>
@@ -110,16 +114,6 @@ view CardForm(original: Recipe, back: Href) {
 
 fn written_lines(text: Str) -> List<Text> {
   text.lines().map(line => Text(unicode.trim(line))).filter(line => not line.is_empty())
-}
-
-fn problem_with(draft: Dish) -> Text? {
-  name_key = unicode.name_key(draft.name)
-  if name_key.is_empty() { return "Give the dish a name." }
-  if kitchen.dishes.any(it => it.id != draft.id and unicode.name_key(it.name) == name_key) {
-    return "There's already a dish with that name. Add a word to tell them apart, such as whose it is."
-  }
-
-  if draft.skills.is_empty() { "Tick at least one skill." } else { none }
 }
 
 view SkillPicker(skills: [Skill], on.toggle: Skill) {

@@ -57,6 +57,39 @@ test "a name of just an invisible character is no name, on a new card or a chang
   expect tab.value("What does the card say to do?") == "Chop it."
 }
 
+test "whatever he types, each form saves it or says what's wrong" {
+  set_time_limit(120s)
+  typed = each(
+    " \u{200c}\u{a0}\u{2060} ",
+    "\u{feff}",
+    "\u{3000}\u{2028}",
+    "\u{200e}\u{ad}",
+    "\u{200b}Scones",
+    "\u{1}\u{301}",
+    `"../<b>\`,
+  )
+  tab = open_tab("/dishes/new")
+  for field in [
+    "What's the dish called?",
+    "Whose recipe is it?",
+    "How long does it take?",
+    "What goes in it?",
+    "What does the card say to do?",
+  ] {
+    tab.paste(field, typed)
+  }
+
+  tab.click(role(:checkbox, "Chopping"))
+  tab.click("Save the card")
+  expect saved(tab).cards.size + tab.count(css("form .alert")) == 1
+
+  tab.visit("/supper?made=hash")
+  tab.click("Went well")
+  tab.paste("A note for next time", typed)
+  tab.click("Save in the diary")
+  expect saved(tab).suppers.size == 1
+}
+
 test "changing or removing a card leaves what he showed by making it" {
   tab = open_tab("/")
   add_card(tab, "Rarebit", "Make a cheese sauce")
