@@ -42,8 +42,8 @@ pub fn problem_with(draft: Dish, dishes: [Dish]) -> Text? {
     can_be_card(draft)
   }
 
+  if draft.name.is_blank() { return "Give the dish a name." }
   name_key = unicode.name_key(draft.name)
-  if name_key.is_empty() { return "Give the dish a name." }
   if dishes.any(it => it.id != draft.id and unicode.name_key(it.name) == name_key) {
     return "There's already a dish with that name. Add a word to tell them apart, such as whose it is."
   }
