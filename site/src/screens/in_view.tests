@@ -107,6 +107,17 @@ test "however long the diary and the report, all of the report is in view" {
   }
 }
 
+test "the notice of a supper that he has just saved doesn't cover the report" {
+  set_time_limit(120s)
+  tab = open_diary("/diary", january_suppers(1))
+  tab.resize(each(390, 1280), 800)
+  tab.click("Change Cheese omelet on Jan 1, 2027")
+  tab.click("Save in the diary")
+  _ = bring_in(tab, diary_text(january_suppers(30) + [early], [unfit]))
+  notice = tab.bounding_box(css("[data-kind=success]"))
+  expect is_in_view(tab, report) and not notice.overlaps(tab.bounding_box(report))
+}
+
 test "on every screen, the warning stays in view and covers nothing that he moves to" {
   set_time_limit(120s)
   (width, height) = each((390, 800), (1280, 800), (800, 360))
