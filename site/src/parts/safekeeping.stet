@@ -16,10 +16,14 @@ pub view Safekeeping() {
   var report = ""
   live is_empty = kitchen.suppers.is_empty() and kitchen.current.cards.is_empty()
 
-  // The suppers that a copy adds push the report down the page.
-  fn tell(words: Text) {
+  // The suppers that a copy adds push the report down the page. `Window.scroll_into_view` would do
+  // nothing for a file that was chosen with no press on the page.
+  action tell(words: Text) {
+    restart if running
+
     @report = words
-    Window.scroll_into_view("report")
+    await next_draw()
+    document.element("p#report").scroll_into_view(block: :nearest)
   }
 
   fn save_copy() {

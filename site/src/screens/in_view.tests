@@ -107,6 +107,14 @@ test "however long the diary and the report, all of the report is in view" {
   }
 }
 
+test "the report is in view even if choosing the file is the first thing that he does" {
+  set_time_limit(120s)
+  tab = open_tab("/diary")
+  tab.resize(each(390, 1280), 800)
+  _ = bring_in(tab, diary_text(january_suppers(30), [unfit]))
+  expect is_in_view(tab, report)
+}
+
 test "the notice of a supper that he has just saved doesn't cover the report" {
   set_time_limit(120s)
   tab = open_diary("/diary", january_suppers(1))
