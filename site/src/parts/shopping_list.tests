@@ -177,7 +177,8 @@ test "a copy neither adds to the plan and its ticks nor takes from them" {
   expect saved(tab) == his
 
   empty = open_tab("/", browser: "phone")
-  expect choose_copy(empty, json.encode(his)) == "Added 2 suppers and 0 cards."
+  expect choose_copy(empty, json.encode(his))
+    == "Added 2 suppers and 0 cards. The dish you miss is now Shepherd's pie."
   expect saved(empty).plan.is_empty() and saved(empty).ticks.is_empty()
 }
 
