@@ -5,7 +5,7 @@ import ../rules/dish { Dish }
 import ../rules/recipe { Recipe }
 import ../rules/supper { Supper }
 import ../screens/visits {
-  add_card, choose_copy, cooked, diary_text, open_diary, saved, write_down,
+  add_card, choose_copy, cooked, diary_text, lumpy, open_diary, saved, write_down,
 }
 
 with test_tabs
@@ -151,7 +151,6 @@ test "he's told when a copy has a supper differently, and keeps his own" {
   expect choose_copy(tab, contents) == "Added 0 suppers and 0 cards."
 }
 
-const lumpy = Supper { ..cooked(2, "macaroni", outcome: :so_so, note: "Lumpy"), trouble: :sauce }
 const scones = Recipe { dish: Dish { id: "scones", name: "Scones", skills: [:oven, :pastry] } }
 
 // Each version gets an id of its own, and he has the original under every one of those ids.

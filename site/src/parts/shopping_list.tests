@@ -1,16 +1,11 @@
 import json
 import test_tabs { BrowserTab, css, open_tab, role }
+import ../screens/dish_names { eggs, potato, salad, sandwich, spaghetti }
 import ../screens/visits {
-  choose_copy, open_plan_of, plan_suppers, remove_first_supper, saved, swap, write_down,
+  choose_copy, open_plan_of, plan_suppers, planned, remove_first_supper, saved, swap, write_down,
 }
 
 with test_tabs
-
-const salad = "Ham and cheese salad"
-const spaghetti = "Buttered spaghetti"
-const eggs = "Boiled eggs and toast"
-const potato = "Baked potato with cheese"
-const sandwich = "Grilled cheese sandwich"
 
 fn listed(tab: BrowserTab) -> List<Text> { tab.texts(css(".group h3, .item strong, .group p")) }
 
@@ -97,7 +92,7 @@ test "a card's lines come last, as they're written, and leave with the card" {
   tab.click("Remove this card")
   tab.click("Remove it")
   tab.click("Week")
-  expect tab.texts(css(".planned h3")) == [salad, spaghetti, potato]
+  expect planned(tab) == [salad, spaghetti, potato]
   expect listed(tab).last() == "Spaghetti"
 }
 
@@ -115,7 +110,7 @@ test "a tick is saved, stays when a dish leaves, and clears for good when anothe
   tab.click("Take off {spaghetti}")
   expect ticked(tab) == ["Lettuce", "Butter"] and not listed(tab).has("Spaghetti")
   swap(tab, sandwich, eggs)
-  expect tab.texts(css(".planned h3")) == [salad, potato, eggs]
+  expect planned(tab) == [salad, potato, eggs]
   expect ticked(tab) == ["Lettuce"] and listed(tab).has("Eggs")
   tab.click("Take off {eggs}")
   expect ticked(tab) == ["Lettuce"]
@@ -127,7 +122,7 @@ test "a dish that's planned again has to be shopped for again, in the sample too
   plan_suppers(tab, 2)
   tap(tab, "Butter")
   expect ticked(tab) == ["Butter"]
-  for name in tab.texts(css(".planned h3")) { tab.click("Take off {name}") }
+  for name in planned(tab) { tab.click("Take off {name}") }
   plan_suppers(tab, 2)
   expect listed(tab).has("Butter") and ticked(tab).is_empty()
 }

@@ -1,11 +1,10 @@
 import test_tabs { css, open_tab }
 import ../rules/supper { Supper }
-import ./visits { cooked, open_diary, saved }
+import ./visits { cooked, lumpy, open_diary, saved }
 
 with test_tabs
 
 test "the diary lists the suppers, newest first" {
-  lumpy = Supper { ..cooked(2, "macaroni", outcome: :so_so, note: "Lumpy"), trouble: :sauce }
   tab = open_diary("/diary", [cooked(3, "omelet"), cooked(1, "omelet", outcome: :badly), lumpy])
   expect tab.texts(css("hgroup p, main > h2"))
     == ["3 suppers so far, from 2 recipes.", "February 2027"]
@@ -34,7 +33,6 @@ test "earlier suppers are a press away, each under its own month and year" {
 }
 
 test "a correction changes only what he changed" {
-  lumpy = Supper { ..cooked(2, "macaroni", outcome: :so_so, note: "Lumpy"), trouble: :sauce }
   tab = open_diary("/diary", [lumpy])
   tab.click("Change Macaroni and cheese on Feb 2, 2027")
   expect tab.value("A note for next time") == "Lumpy"

@@ -4,24 +4,15 @@ import test_tabs { BrowserTab, css, in_row, open_tab, role }
 import ../rules/diary { Diary }
 import ../rules/dish { Dish }
 import ../rules/recipe { Recipe }
+import ./dish_names {
+  eggs, hash, mash, pie, potato, salad, salmon, sandwich, soup, spaghetti, stew,
+}
 import ./visits {
-  bring_in, choose_copy, cooked, open_diary, open_plan_of, plan_suppers, open_recipe,
-  open_usual_diary, saved, save_copy, turn_down, write_down,
+  bring_in, choose_copy, cooked, open_diary, open_plan_of, open_recipe, open_usual_diary,
+  plan_suppers, planned, save_copy, saved, suggested, turn_down, write_down,
 }
 
 with test_tabs
-
-const eggs = "Boiled eggs and toast"
-const salmon = "Baked salmon and new potatoes"
-const salad = "Ham and cheese salad"
-const spaghetti = "Buttered spaghetti"
-const potato = "Baked potato with cheese"
-const sandwich = "Grilled cheese sandwich"
-const mash = "Ham and mashed potatoes"
-const hash = "Corned beef hash"
-const soup = "Leek and potato soup"
-const pie = "Shepherd's pie"
-const stew = "Beef stew"
 
 // The dishes under "Not for me", which has to be the last shelf, and the only one that they're on.
 fn shelved(tab: BrowserTab) -> List<Text> {
@@ -31,16 +22,6 @@ fn shelved(tab: BrowserTab) -> List<Text> {
   if not tab.is_visible("Not for me") { return [] }
   expect tab.texts(css(".shelf h2")).last() == "Not for me"
   tab.texts(in_row("Not for me", css("strong")))
-}
-
-fn suggested(tab: BrowserTab) -> List<Text> {
-  tab.click("Today")
-  tab.texts(css(".best h2, .other h3"))
-}
-
-fn planned(tab: BrowserTab) -> List<Text> {
-  tab.click("Week")
-  tab.texts(css(".planned h3"))
 }
 
 fn path(tab: BrowserTab) -> List<Text> {

@@ -6,7 +6,7 @@ import ../rules/diary { Diary }
 import ../rules/examples { dish_of }
 import ../rules/recipe { Recipe }
 import ../rules/supper { Supper }
-import ./visits { cooked, saved }
+import ./visits { cooked, lumpy, saved }
 
 with test_tabs
 
@@ -15,7 +15,6 @@ type Change = fill(label: Text, text: Text) | pick(target: Text)
 // Gives the diary once both changes have been saved, each in a tab of its own.
 fn after_both(address: Str, first: Change, second: Change, is_left_open: Bool) -> Diary {
   var start = Diary()
-  lumpy = Supper { ..cooked(2, "macaroni", outcome: :so_so, note: "Lumpy"), trouble: :sauce }
   start.write(lumpy, lumpy.day)
   start.save_card(Recipe { dish: dish_of("scones", [:oven]), method: ["Bake them"] })
 

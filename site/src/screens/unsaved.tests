@@ -2,8 +2,8 @@ import json
 import test_tabs { BrowserTab, css, open_tab }
 import ../rules/diary { Diary }
 import ./visits {
-  open_usual_diary, turn_down, add_card, cooked, fill_in_supper, open_diary, plan_suppers, saved,
-  choose_copy, save_copy, fill_in_card, open_recipe, swap,
+  add_card, choose_copy, cooked, fill_in_card, fill_in_supper, open_diary, open_recipe,
+  open_usual_diary, plan_suppers, planned, save_copy, saved, swap, turn_down,
 }
 
 with test_tabs
@@ -105,11 +105,11 @@ pub fn make(tab: BrowserTab, change: Change) {
     }
     :swap => {
       tab.click("Week")
-      swap(tab, tab.texts(css(".planned h3"))[1], "Scones")
+      swap(tab, planned(tab)[1], "Scones")
     }
     :take_off => {
       tab.click("Week")
-      tab.click("Take off {tab.texts(css(".planned h3"))[1]}")
+      tab.click("Take off {planned(tab)[1]}")
     }
     :tick => {
       tab.click("Week")
@@ -174,7 +174,7 @@ test "the warning says to print the list just while he has a plan" {
   turn_down(tab, "Baked salmon and new potatoes")
   expect tab.texts(css(".unsaved")) == [warning]
   plan_suppers(tab, 4)
-  for name in tab.texts(css(".planned h3")) {
+  for name in planned(tab) {
     expect tab.texts(css(".unsaved")) == [warning_with_plan]
     tab.click("Take off {name}")
   }

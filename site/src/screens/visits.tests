@@ -13,6 +13,12 @@ pub fn cooked(day: Int, dish_id: Str, outcome: Outcome = :well, note: Str = "") 
   examples.made(day, dish, outcome: outcome, note: note)
 }
 
+// This has every part of a supper filled in.
+pub const lumpy = Supper {
+  ..cooked(2, "macaroni", outcome: :so_so, note: "Lumpy"),
+  trouble: :sauce,
+}
+
 pub fn open_diary(address: Str, suppers: [Supper], missed_id: Text? = none) -> BrowserTab {
   var written = Diary()
 
@@ -61,6 +67,18 @@ pub fn fill_in_card(tab: BrowserTab, name: Str, method: Str) {
 pub fn open_usual_diary() -> BrowserTab {
   suppers = [cooked(20, "boiled-eggs", note: "Ten minutes is right"), cooked(21, "fried-egg")]
   open_diary("/", suppers, missed_id: "shepherds-pie")
+}
+
+// The dishes that Today suggests. Leaves the tab there.
+pub fn suggested(tab: BrowserTab) -> List<Text> {
+  if tab.address() != "/" { tab.click("Today") }
+  tab.texts(css(".best h2, .other h3"))
+}
+
+// The dishes that Week has on the plan. Leaves the tab there.
+pub fn planned(tab: BrowserTab) -> List<Text> {
+  if tab.address() != "/week" { tab.click("Week") }
+  tab.texts(css(".planned h3"))
 }
 
 // Leaves the tab on Week.

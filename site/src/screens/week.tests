@@ -1,22 +1,13 @@
 import test_tabs { BrowserTab, css, open_tab, wait }
+import ./dish_names { eggs, mash, potato, salad, salmon, sandwich, spaghetti }
 import ./visits {
-  fill_in_supper, remove_first_supper, open_plan_of, open_usual_diary, plan_suppers, saved, swap,
-  write_down,
+  fill_in_supper, open_plan_of, open_usual_diary, plan_suppers, planned, remove_first_supper, saved,
+  swap, write_down,
 }
 
 with test_tabs
 
-const salad = "Ham and cheese salad"
-const spaghetti = "Buttered spaghetti"
-const potato = "Baked potato with cheese"
-const sandwich = "Grilled cheese sandwich"
-const mash = "Ham and mashed potatoes"
-const eggs = "Boiled eggs and toast"
-const salmon = "Baked salmon and new potatoes"
-
-fn planned(tab: BrowserTab) -> List<Text> { tab.texts(css(".planned h3")) }
-
-fn suggested(tab: BrowserTab) -> List<Text> {
+fn suggested_with_marks(tab: BrowserTab) -> List<Text> {
   tab.click("Today")
   tab.texts(css(".best h2, .other h3, .on-plan"))
 }
@@ -88,11 +79,11 @@ test "a dish that's put out of reach keeps its place, until it's within reach ag
 
 test "Today offers the planned dishes first, in their order" {
   tab = open_usual_diary()
-  expect suggested(tab) == [salad, potato, spaghetti]
+  expect suggested_with_marks(tab) == [salad, potato, spaghetti]
   plan_suppers(tab, 2)
-  expect suggested(tab) == marked([salad, spaghetti]) + [potato]
+  expect suggested_with_marks(tab) == marked([salad, spaghetti]) + [potato]
   plan_suppers(tab, 4)
-  expect suggested(tab) == marked([salad, spaghetti, potato])
+  expect suggested_with_marks(tab) == marked([salad, spaghetti, potato])
 }
 
 test "the plan outlasts a late supper, a bad night and the days, and only his choice comes first" {
@@ -101,15 +92,15 @@ test "the plan outlasts a late supper, a bad night and the days, and only his ch
   tab.type("Which day was it?", "2027-02-28")
   fill_in_supper(tab, spaghetti, "Went well")
   write_down(tab, salad, "Went wrong")
-  expect suggested(tab) == marked([spaghetti, potato, sandwich])
+  expect suggested_with_marks(tab) == marked([spaghetti, potato, sandwich])
 
   tab.close()
   wait(96h)
   later = open_tab("/")
   expect later.has_text(css("hgroup"), "March 5")
-  expect suggested(later) == marked([spaghetti, potato, sandwich])
+  expect suggested_with_marks(later) == marked([spaghetti, potato, sandwich])
   later.click("Make this instead: {sandwich}")
-  expect suggested(later) == marked([sandwich, spaghetti, potato])
+  expect suggested_with_marks(later) == marked([sandwich, spaghetti, potato])
   later.click("Week")
   expect planned(later) == [spaghetti, potato, sandwich]
 }
@@ -117,9 +108,9 @@ test "the plan outlasts a late supper, a bad night and the days, and only his ch
 test "a dish that's waiting is off Today" {
   tab = open_plan_of(7)
   for name in [salad, spaghetti, potato] { tab.click("Take off {name}") }
-  expect suggested(tab) == marked([sandwich, mash, eggs])
+  expect suggested_with_marks(tab) == marked([sandwich, mash, eggs])
   remove_first_supper(tab)
-  expect suggested(tab) == marked([sandwich, eggs]) + [spaghetti]
+  expect suggested_with_marks(tab) == marked([sandwich, eggs]) + [spaghetti]
 }
 
 test "the dish that he has chosen is the first to be planned" {
