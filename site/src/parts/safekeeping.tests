@@ -5,7 +5,8 @@ import ../rules/dish { Dish }
 import ../rules/recipe { Recipe }
 import ../rules/supper { Supper }
 import ../screens/visits {
-  add_card, choose_copy, cooked, diary_text, lumpy, open_diary, saved, write_down,
+  add_card, choose_copy, cooked, diary_text, lumpy, open_diary, open_stored, save_copy, saved,
+  write_down,
 }
 
 with test_tabs
@@ -14,9 +15,7 @@ test "a copy carries the diary to another device, and keeps what's there" {
   old_tab =
     open_diary("/", [cooked(1, "omelet", note: "Lovely"), cooked(2, "hash")], missed_id: "quiche")
   add_card(old_tab, "Scones", "Bake them")
-  old_tab.click("Diary")
-  old_tab.click("Save a copy")
-  contents = old_tab.downloads()[0].body
+  contents = save_copy(old_tab)
 
   tab = open_tab("/", browser: "tablet")
   write_down(tab, "Tomato soup", "Went well")
@@ -73,9 +72,7 @@ test "he's told if a supper couldn't be saved, and can still keep a copy of it" 
   tab.set_storage_full(true)
   write_down(tab, "Tomato soup", "Went well")
   expect tab.has_text(css(".alert"), "couldn't save") and not tab.is_visible("It's in the diary.")
-  tab.click("Diary")
-  tab.click("Save a copy")
-  expect tab.downloads()[0].text().contains("Tomato soup")
+  expect save_copy(tab).contains("Tomato soup")
 
   tab.set_storage_full(false)
   tab.click("Write down a supper")
@@ -87,9 +84,7 @@ test "he's told if a supper couldn't be saved, and can still keep a copy of it" 
 }
 
 test "he's told if the saved diary is damaged" {
-  tab = open_tab("/")
-  tab.store(:unsent, "diary", `{"suppers": [`)
-  tab.reload()
+  tab = open_stored("/", `{"suppers": [`)
   expect tab.has_text(css(".alert"), "couldn't be read")
 }
 
@@ -162,8 +157,7 @@ fn report_on(suppers: List<Supper>, cards: List<Recipe>) -> Text {
     (his_cards[i].dish.id, copied_cards[i].dish.id) = ("{i}", "{i}")
   }
 
-  tab = open_tab("/")
-  tab.store(:unsent, "diary", diary_text(his_suppers, his_cards))
+  tab = open_stored("/", diary_text(his_suppers, his_cards))
   report = choose_copy(tab, diary_text(copied_suppers, copied_cards))
   expect saved(tab).suppers == his_suppers and saved(tab).cards == his_cards
   report
@@ -201,8 +195,7 @@ test "a difference in what the page fills in isn't counted" {
 }
 
 test "the report says what was added, kept and left out, and counts nothing twice" {
-  tab = open_tab("/")
-  tab.store(:unsent, "diary", diary_text([lumpy], [scones]))
+  tab = open_stored("/", diary_text([lumpy], [scones]))
   hash = cooked(1, "hash")
   contents = diary_text(
     [hash, Supper { ..hash, note: "Twice" }, Supper { ..hash, id: "" }],

@@ -2,7 +2,8 @@ import json
 import test_tabs { BrowserTab, css, open_tab, role }
 import ../screens/dish_names { eggs, potato, salad, sandwich, spaghetti }
 import ../screens/visits {
-  choose_copy, open_plan_of, plan_suppers, planned, remove_first_supper, saved, swap, write_down,
+  choose_copy, open_plan_of, plan_suppers, planned, remove_first_supper, saved, store_diary, swap,
+  write_down,
 }
 
 with test_tabs
@@ -188,7 +189,7 @@ test "a tick doesn't cover a dish that another tab has planned unseen" {
   tab = open_plan_of(4)
   var elsewhere = saved(tab)
   elsewhere.plan_suppers(5, ["omelet"], elsewhere.plan[0].day)
-  tab.store(:unsent, "diary", json.encode(elsewhere), is_heard: false)
+  store_diary(tab, json.encode(elsewhere), is_heard: false)
   tap(tab, "Butter")
   expect tab.count(css(".planned")) == 5 and ticked(tab).is_empty()
   tap(tab, "Butter")

@@ -1,5 +1,5 @@
 import test_tabs { css, in_row, open_tab, role }
-import ./visits { add_card, fill_in_card, saved, write_down }
+import ./visits { add_card, fill_in_card, open_stored, saved, write_down }
 
 with test_tabs
 
@@ -117,13 +117,10 @@ test "changing or removing a card leaves what he showed by making it" {
 }
 
 test "a card that was once saved with no skills isn't suggested until he ticks one" {
-  tab = open_tab("/")
-  tab.store(
-    :unsent,
-    "diary",
+  tab = open_stored(
+    "/",
     `{"suppers": [], "cards": [{"dish": {"id": "trifle", "name": "Trifle", "skills": []}}]}`,
   )
-  tab.reload()
   expect tab.texts(css(".best h2, .other h3"))
     == ["Boiled eggs and toast", "Buttered spaghetti", "Ham and cheese salad"]
   tab.visit("/dishes/trifle")
@@ -135,13 +132,10 @@ test "a card that was once saved with no skills isn't suggested until he ticks o
 }
 
 test "a card that was once saved with an id from the book doesn't pass for the book's dish" {
-  tab = open_tab("/")
-  tab.store(
-    :unsent,
-    "diary",
+  tab = open_stored(
+    "/",
     `{"suppers": [], "cards": [{"dish": {"id": "boiled-eggs", "name": "Pie", "skills": ["oven", "pastry"]}}]}`,
   )
-  tab.reload()
   tab.click("Show me the recipe")
   expect tab.texts(css("h1, .alert")) == ["Boiled eggs and toast"]
   write_down(tab, "Boiled eggs and toast", "Went well")

@@ -2,15 +2,16 @@ import json
 import random
 import test_tabs { BrowserTab, css, open_tab, wait }
 import ../rules/diary { Diary }
-import ./visits { add_card, fill_in_supper, saved, write_down }
+import ./visits { add_card, fill_in_supper, open_stored, saved, store_diary, write_down }
 
 with test_tabs
 
 const cut_short = `{"suppers": [`
 
-fn open_with(key: Str, text: Str) -> BrowserTab {
+// Opens Diary with a damaged diary that has already been moved out of the way.
+fn open_set_aside(text: Str) -> BrowserTab {
   tab = open_tab("/diary")
-  tab.store(:unsent, key, text)
+  tab.store(:unsent, "diary.unread", text)
   tab.reload()
   tab
 }
@@ -28,7 +29,7 @@ fn download(tab: BrowserTab, button: Str) -> Text {
 }
 
 test "a damaged diary is his to save until he says to forget it" {
-  tab = open_with("diary", cut_short)
+  tab = open_stored("/diary", cut_short)
   expect is_warned(tab) and not tab.is_visible("Save a copy") and tab.is_visible("Bring in a copy")
   expect download(tab, "Save the damaged diary") == cut_short
 
@@ -48,7 +49,7 @@ test "a damaged diary is his to save until he says to forget it" {
 }
 
 test "a card alone is enough for a copy to be offered beside the warning" {
-  tab = open_with("diary.unread", cut_short)
+  tab = open_set_aside(cut_short)
   expect not tab.is_visible("Save a copy")
   add_card(tab, "Scones", "Bake them")
   tab.click("Diary")
@@ -56,7 +57,7 @@ test "a card alone is enough for a copy to be offered beside the warning" {
 }
 
 test "forgetting a damaged diary keeps a supper that there was no room for" {
-  tab = open_with("diary", cut_short)
+  tab = open_stored("/diary", cut_short)
   tab.set_storage_full(true)
   tab.click("Write down a supper")
   fill_in_supper(tab, "Tomato soup", "Went well")
@@ -71,7 +72,7 @@ test "forgetting a damaged diary keeps a supper that there was no room for" {
 }
 
 test "his yes doesn't take a supper that another tab saved while he was being asked" {
-  tab = open_with("diary", cut_short)
+  tab = open_stored("/diary", cut_short)
   tab.click("Forget it")
   other = open_tab("/")
   write_down(other, "Tomato soup", "Went well")
@@ -80,16 +81,16 @@ test "his yes doesn't take a supper that another tab saved while he was being as
 }
 
 test "his yes doesn't take a diary that was damaged while he was being asked" {
-  tab = open_with("diary.unread", "The first")
+  tab = open_set_aside("The first")
   tab.click("Forget it")
-  tab.store(:unsent, "diary", cut_short, is_heard: each(true, false))
+  store_diary(tab, cut_short, is_heard: each(true, false))
   tab.click("Yes, forget it")
   expect download(tab, "Save the damaged diary") == cut_short
 }
 
 test "damage that a sleeping tab missed is found at its next change" {
   tab = open_tab("/")
-  tab.store(:unsent, "diary", cut_short, is_heard: false)
+  store_diary(tab, cut_short, is_heard: false)
   choose_another_dish(tab)
   expect download(tab, "Save the damaged diary") == cut_short
 }
@@ -97,7 +98,7 @@ test "damage that a sleeping tab missed is found at its next change" {
 test "several damaged diaries are offered one at a time, from the latest" {
   tab = open_tab("/")
   for number in 1..=11 {
-    tab.store(:unsent, "diary", "Number {number}")
+    store_diary(tab, "Number {number}")
     choose_another_dish(tab)
   }
 
@@ -125,14 +126,20 @@ fn choose_another_dish(tab: BrowserTab) {
 test "whatever happens, each damaged text is kept until he forgets it, and the latest is on offer" {
   set_time_limit(120s)
   var rng = random.new(each(0..6))
-  tab = open_with(each("diary", "diary.unread"), "The first")
+  tab = if each(false, true) {
+    open_set_aside("The first")
+  } else {
+    open_stored("/diary", "The first")
+  }
+
   var kept: List<Text> = ["The first"], unused = damaged_texts, is_full = false
   for step in 0..20 {
     match Step.all[rng.below(Step.all.size)] {
       // If one hasn't been set aside yet, the test itself would destroy it.
       :damage => if not kept.any(it => it == tab.stored(:unsent, "diary")) {
-        kept.push(unused.pop() else "Damaged at step {step}")
-        tab.store(:unsent, "diary", kept.last())
+        text = unused.pop() else "Damaged at step {step}"
+        store_diary(tab, text)
+        kept.push(text)
       }
       :change => choose_another_dish(tab)
       :change_elsewhere => {

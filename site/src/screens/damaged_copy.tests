@@ -5,7 +5,7 @@ import ../rules/dish { Dish }
 import ../rules/examples { march }
 import ../rules/recipe { Recipe }
 import ../rules/supper { Supper }
-import ./visits { choose_copy, cooked, saved }
+import ./visits { choose_copy, cooked, open_stored, saved }
 
 with test_tabs
 
@@ -70,9 +70,7 @@ test "a copy that's cut short, or lacks either list, is refused" {
 
 test "a saved diary with one damaged supper is still kept whole, and warned of" {
   text = damaged_copy("2027-02-21", "2027-01-32")
-  tab = open_tab("/diary")
-  tab.store(:unsent, "diary", text)
-  tab.reload()
+  tab = open_stored("/diary", text)
   expect tab.has_text(css(".alert"), "couldn't be read") and tab.count(css(".entry")) == 0
   tab.click("Save the damaged diary")
   expect tab.downloads()[0].text() == text

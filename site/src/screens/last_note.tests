@@ -4,7 +4,7 @@ import test_tabs { BrowserTab, css, open_tab, wait }
 import ../rules/diary { Diary }
 import ../rules/examples { march }
 import ../rules/supper { Supper }
-import ./visits { choose_copy, cooked, open_diary, write_down }
+import ./visits { choose_copy, cooked, open_diary, open_stored, save_copy, write_down }
 
 with test_tabs
 
@@ -25,10 +25,10 @@ fn days_later(tab: BrowserTab, days: Int) -> BrowserTab {
 
 // Returns a tab of an empty browser that has brought in a new copy.
 fn copied_from(tab: BrowserTab) -> BrowserTab {
-  tab.visit("/diary")
-  tab.click("Save a copy")
+  tab.reload()
+  contents = save_copy(tab)
   other = open_tab("/", browser: "tablet")
-  _ = choose_copy(other, tab.downloads()[0].body)
+  _ = choose_copy(other, contents)
   other
 }
 
@@ -65,8 +65,7 @@ test "a copy's note displaces his own only if it's from a later day" {
 test "a diary or a copy from an earlier version has the last notes that it had" {
   suppers = [omelet("a", 4, "Misdated"), omelet("b", 1, "First"), omelet("c", 1, "Second")]
   contents = `{"cards":[],"suppers":` + json.encode(suppers) + "}"
-  tab = open_tab("/")
-  tab.store(:unsent, "diary", contents)
+  tab = open_stored("/", contents)
   expect last_note(tab) == "Second"
 
   other = open_tab("/", browser: "tablet")

@@ -9,7 +9,7 @@ import ./dish_names {
 }
 import ./visits {
   bring_in, choose_copy, cooked, open_diary, open_plan_of, open_recipe, open_usual_diary,
-  plan_suppers, planned, save_copy, saved, suggested, turn_down, write_down,
+  plan_suppers, planned, save_copy, saved, store_diary, suggested, turn_down, write_down,
 }
 
 with test_tabs
@@ -211,7 +211,7 @@ test "Swap doesn't offer the dish that Today has fallen back on" {
   for it in diary.recipes() { diary.turn_down(it.dish.id) }
 
   tab = open_tab("/")
-  tab.store(:unsent, "diary", json.encode(diary))
+  store_diary(tab, json.encode(diary))
   expect suggested(tab) == [eggs] and planned(tab) == ["Macaroni and cheese"]
   tab.click("Swap Macaroni and cheese")
   expect tab.is_visible("There are no more dishes within reach yet.")
@@ -279,7 +279,7 @@ test "whatever either diary has, the report says what the copy did to Path and t
   seed = each(0..16)
   his = random_diary(2 * seed)
   tab = open_tab("/")
-  tab.store(:unsent, "diary", json.encode(his))
+  store_diary(tab, json.encode(his))
   (had_missed, had_shelved) = (missed(tab), shelved(tab))
   report = choose_copy(tab, json.encode(random_diary(2 * seed + 1)))
   (now_missed, now_shelved) = (missed(tab), shelved(tab))
@@ -306,7 +306,7 @@ test "the report doesn't credit a copy with what another tab did" {
   var elsewhere = Diary()
   elsewhere.miss("beef-stew")
   elsewhere.turn_down("quiche")
-  tab.store(:unsent, "diary", json.encode(elsewhere), is_heard: false)
+  store_diary(tab, json.encode(elsewhere), is_heard: false)
   expect bring_in(tab, `{"suppers": [], "cards": [], "turned_down": ["quiche", "hash"]}`)
     == "Added 0 suppers and 0 cards. Turned down 1 dish."
 }

@@ -6,7 +6,7 @@ import ../rules/diary { Diary }
 import ../rules/examples { dish_of }
 import ../rules/recipe { Recipe }
 import ../rules/supper { Supper }
-import ./visits { cooked, lumpy, saved }
+import ./visits { cooked, lumpy, saved, store_diary }
 
 with test_tabs
 
@@ -19,7 +19,7 @@ fn after_both(address: Str, first: Change, second: Change, is_left_open: Bool) -
   start.save_card(Recipe { dish: dish_of("scones", [:oven]), method: ["Bake them"] })
 
   (one, other) = (open_tab("/"), open_tab("/"))
-  one.store(:unsent, "diary", json.encode(start))
+  store_diary(one, json.encode(start))
   one.visit(address)
   if is_left_open { other.visit(address) }
   make(one, first)

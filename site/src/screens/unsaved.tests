@@ -2,7 +2,7 @@ import json
 import test_tabs { BrowserTab, css, open_tab }
 import ../rules/diary { Diary }
 import ./visits {
-  add_card, choose_copy, cooked, fill_in_card, fill_in_supper, open_diary, open_recipe,
+  add_card, bring_in, choose_copy, cooked, fill_in_card, fill_in_supper, open_diary, open_recipe,
   open_usual_diary, plan_suppers, planned, save_copy, saved, swap, turn_down,
 }
 
@@ -117,9 +117,7 @@ pub fn make(tab: BrowserTab, change: Change) {
     }
     :copied_in => {
       tab.click("Diary")
-      contents = `{"suppers": [], "cards": [], "missed_id": "quiche"}`
-      tab.add_file("copy.json", "application/json", contents)
-      tab.type(css("input[type=file]"), "copy.json")
+      _ = bring_in(tab, `{"suppers": [], "cards": [], "missed_id": "quiche"}`)
     }
   }
 }
@@ -156,12 +154,10 @@ test "a tab that another has overtaken goes on asking, and he recovers by a copy
   cook(tab, "Cheese omelet")
   expect tab.has_text(css(".alert"), "couldn't save")
 
-  tab.click("Diary")
-  tab.click("Save a copy")
-  tab.add_file("copy.json", "application/json", tab.downloads()[0].body)
+  contents = save_copy(tab)
   tab.reload()
   expect tab.browser_messages() == ["Leave site?"]
-  tab.type(css("input[type=file]"), "copy.json")
+  _ = bring_in(tab, contents)
   expect saved(tab).suppers.map(it => it.dish_name) == ["Beef stew", "Tomato soup", "Cheese omelet"]
 }
 

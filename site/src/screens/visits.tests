@@ -26,11 +26,20 @@ pub fn open_diary(address: Str, suppers: [Supper], missed_id: Text? = none) -> B
   today = suppers.map(it => it.day).max() else examples.march(1)
   for supper in suppers { written.write(supper, today) }
   written.miss(missed_id)
+  open_stored(address, json.encode(written))
+}
 
+// Opens the page with `text` as the saved diary, whether or not it can be read.
+pub fn open_stored(address: Str, text: Str) -> BrowserTab {
   tab = open_tab("/")
-  tab.store(:unsent, "diary", json.encode(written))
+  store_diary(tab, text)
   tab.visit(address)
   tab
+}
+
+// The page takes this for another tab's save. A tab that's asleep doesn't hear of one.
+pub fn store_diary(tab: BrowserTab, text: Str, is_heard: Bool = true) {
+  tab.store(:unsent, "diary", text, is_heard: is_heard)
 }
 
 pub fn saved(tab: BrowserTab) -> Diary {
