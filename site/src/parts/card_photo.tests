@@ -1,6 +1,6 @@
 import codec
 import test_tabs { BrowserTab, becomes_true, css, open_tab, role }
-import ../screens/visits { add_card, saved }
+import ../screens/visits { reload_and_add_card, saved }
 
 with test_tabs
 
@@ -15,7 +15,7 @@ fn choose_file(tab: BrowserTab, name: Str, content_type: Str, contents: [u8]) {
 
 test "a photo stays with its card, and goes when either is removed" {
   tab = open_tab("/")
-  add_card(tab, "Scones", "Bake them")
+  reload_and_add_card(tab, "Scones", "Bake them")
   stored_as = key_for(saved(tab).cards[0].dish.id)
   choose_file(tab, "letter.txt", "text/plain", "Dear Walter")
   expect tab.is_visible("That file isn't a photo.") and tab.stored_file(stored_as) is none
@@ -35,7 +35,7 @@ test "a photo stays with its card, and goes when either is removed" {
 
 test "he's told if the browser can't show a photo" {
   tab = open_tab("/")
-  add_card(tab, "Scones", "Bake them")
+  reload_and_add_card(tab, "Scones", "Bake them")
   choose_file(tab, "card.heic", "image/heic", "not a picture that a browser knows")
   tab.fire_event(css(".photo img"), "error")
   expect tab.has_text(css(".alert"), "can't show")
@@ -53,7 +53,7 @@ fn stored_name(tab: BrowserTab) -> Text? {
 
 test "a photo is replaced only once he's sure, even from a tab that hasn't shown it" {
   first = open_tab("/")
-  add_card(first, "Scones", "Bake them")
+  reload_and_add_card(first, "Scones", "Bake them")
   tab = if each(true, false) { first } else { open_tab(first.address()) }
   choose_photo(first, "hers.png")
   choose_photo(tab, "garden.png")
@@ -70,7 +70,7 @@ test "a photo is replaced only once he's sure, even from a tab that hasn't shown
 
 test "a photo isn't given up for one that the browser can't show" {
   tab = open_tab("/")
-  add_card(tab, "Scones", "Bake them")
+  reload_and_add_card(tab, "Scones", "Bake them")
   choose_photo(tab, "hers.png")
   choose_file(tab, "card.heic", "image/heic", "not a picture that a browser knows")
   expect stored_name(tab) == "hers.png"
@@ -80,7 +80,7 @@ test "a photo isn't given up for one that the browser can't show" {
 
 test "he's told that a card's photo goes with it" {
   tab = open_tab("/")
-  add_card(tab, "Scones", "Bake them")
+  reload_and_add_card(tab, "Scones", "Bake them")
   choose_photo(tab, "hers.png")
   tab.click("Remove this card")
   expect tab.has_text(css("dialog"), "photo")

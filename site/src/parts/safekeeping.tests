@@ -5,8 +5,8 @@ import ../rules/dish { Dish }
 import ../rules/recipe { Recipe }
 import ../rules/supper { Supper }
 import ../screens/visits {
-  add_card, choose_copy, cooked, diary_text, lumpy, open_diary, open_stored, save_copy, saved,
-  write_down,
+  cooked, diary_text, lumpy, open_diary, open_stored, reload_and_add_card, reload_and_bring_in,
+  reload_and_write_down, save_copy, saved, write_down,
 }
 
 with test_tabs
@@ -14,14 +14,14 @@ with test_tabs
 test "a copy carries the diary to another device, and keeps what's there" {
   old_tab =
     open_diary("/", [cooked(1, "omelet", note: "Lovely"), cooked(2, "hash")], missed_id: "quiche")
-  add_card(old_tab, "Scones", "Bake them")
+  reload_and_add_card(old_tab, "Scones", "Bake them")
   contents = save_copy(old_tab)
 
   tab = open_tab("/", browser: "tablet")
-  write_down(tab, "Tomato soup", "Went well")
-  expect choose_copy(tab, contents)
+  reload_and_write_down(tab, "Tomato soup", "Went well")
+  expect reload_and_bring_in(tab, contents)
     == "Added 2 suppers and 1 card. The dish you miss is now Bacon quiche."
-  expect choose_copy(tab, contents) == "Added 0 suppers and 0 cards."
+  expect reload_and_bring_in(tab, contents) == "Added 0 suppers and 0 cards."
   expect tab.texts(css(".entry h3, .note"))
     == ["Tomato soup", "Corned beef hash", "Cheese omelet", "Lovely"]
   expect saved(tab).missed_id == "quiche"
@@ -33,7 +33,8 @@ test "a copy's card with no skills, or with an id from the book, is left out, an
     + `{"dish": {"id": "trifle", "name": "Trifle", "skills": []}},`
     + `{"dish": {"id": "boiled-eggs", "name": "Wellington", "skills": ["oven", "pastry"]}},`
     + `{"dish": {"id": "scones", "name": "Scones", "skills": ["oven"]}}]}`
-  expect choose_copy(tab, contents) == "Added 0 suppers and 1 card. Left out 2 damaged cards."
+  expect reload_and_bring_in(tab, contents)
+    == "Added 0 suppers and 1 card. Left out 2 damaged cards."
   expect saved(tab).cards.map(it => it.dish.name) == ["Scones"]
   tab.click("Today")
   expect tab.texts(css(".best h2, .other h3"))
@@ -49,36 +50,35 @@ test "a copy's supper from tomorrow waits for its day, and doesn't hide tonight'
   }
 
   contents = json.encode(other)
-  expect choose_copy(tab, contents)
+  expect reload_and_bring_in(tab, contents)
     == "Added 1 supper and 0 cards. Left out 1 supper dated after today, which is March 1, 2027 by this device's clock."
-  write_down(tab, "Cheese omelet", "Went well", note: "Less salt")
-  expect choose_copy(tab, contents).starts_with("Added 0 suppers and 0 cards. Left out 1 supper")
+  reload_and_write_down(tab, "Cheese omelet", "Went well", note: "Less salt")
+  expect reload_and_bring_in(tab, contents)
+    .starts_with("Added 0 suppers and 0 cards. Left out 1 supper")
   tab.visit("/dishes/omelet")
   expect tab.texts(css("blockquote")) == ["Less salt"]
 
   tab.close()
   wait(24h)
-  expect choose_copy(open_tab("/"), contents) == "Added 1 supper and 0 cards."
+  expect reload_and_bring_in(open_tab("/"), contents) == "Added 1 supper and 0 cards."
 }
 
 test "some other file changes nothing" {
   tab = open_diary("/", [cooked(1, "omelet")])
-  expect choose_copy(tab, each("Dear Walter", `{}`).bytes).contains("isn't a copy of a diary")
+  expect reload_and_bring_in(tab, each("Dear Walter", `{}`).bytes)
+    .contains("isn't a copy of a diary")
   expect saved(tab).suppers.size == 1
 }
 
 test "he's told if a supper couldn't be saved, and can still keep a copy of it" {
   tab = open_tab("/")
   tab.set_storage_full(true)
-  write_down(tab, "Tomato soup", "Went well")
+  reload_and_write_down(tab, "Tomato soup", "Went well")
   expect tab.has_text(css(".alert"), "couldn't save") and not tab.is_visible("It's in the diary.")
   expect save_copy(tab).contains("Tomato soup")
 
   tab.set_storage_full(false)
-  tab.click("Write down a supper")
-  tab.type("Or pick from all the dishes", "Beef stew")
-  tab.click("Went well")
-  tab.click("Save in the diary")
+  write_down(tab, "Beef stew", "Went well")
   expect saved(tab).suppers.map(it => it.dish_name) == ["Tomato soup", "Beef stew"]
   expect tab.count(css(".alert")) == 0 and tab.is_visible("It's in the diary.")
 }
@@ -94,7 +94,7 @@ test "a copy that's brought in while another tab has a supper half written loses
   var other = Diary()
   omelet = cooked(1, "omelet")
   other.write(omelet, omelet.day)
-  expect choose_copy(open_tab("/"), json.encode(other)) == "Added 1 supper and 0 cards."
+  expect reload_and_bring_in(open_tab("/"), json.encode(other)) == "Added 1 supper and 0 cards."
   writing.click("Save in the diary")
   expect saved(writing).suppers.map(it => it.dish_id) == ["omelet", "hash"]
 }
@@ -104,7 +104,7 @@ test "a copy's card or supper that no link could lead to is left out, and he's t
   contents = `{"cards": [{"dish": {"id": "..", "name": "Scones", "skills": ["oven"]}}],`
     + `"suppers": [{"id": "", "day": "2027-02-01", "dish_id": "omelet", "dish_name": "Omelet",`
     + `"skills": ["frying"], "outcome": "well"}]}`
-  expect choose_copy(tab, contents)
+  expect reload_and_bring_in(tab, contents)
     == "Added 0 suppers and 0 cards. Left out 1 damaged card. Left out 1 damaged supper."
 }
 
@@ -117,7 +117,7 @@ test "whatever ids a copy has, all that comes in can be opened" {
   cards = ids.map(id => Recipe { dish: Dish { id, name: "Card [{id}]", skills: [:oven] } })
 
   tab = open_tab("/")
-  _ = choose_copy(tab, diary_text(suppers, cards))
+  _ = reload_and_bring_in(tab, diary_text(suppers, cards))
   kept = saved(tab)
   plain = "a{separator}a"
   expect kept.suppers.any(it => it.id == plain) and kept.cards.any(it => it.dish.id == plain)
@@ -137,13 +137,13 @@ test "whatever ids a copy has, all that comes in can be opened" {
 
 test "he's told when a copy has a supper differently, and keeps his own" {
   tab = open_diary("/", [cooked(1, "omelet", note: "Less salt"), cooked(2, "hash")])
-  add_card(tab, "Scones", "Bake them")
+  reload_and_add_card(tab, "Scones", "Bake them")
   before = saved(tab)
   contents = json.encode(before)
-  expect choose_copy(tab, contents.replace("Less salt", "More salt"))
+  expect reload_and_bring_in(tab, contents.replace("Less salt", "More salt"))
     == "Added 0 suppers and 0 cards. Kept your own version of 1 supper and 0 cards that the copy has differently."
   expect saved(tab) == before
-  expect choose_copy(tab, contents) == "Added 0 suppers and 0 cards."
+  expect reload_and_bring_in(tab, contents) == "Added 0 suppers and 0 cards."
 }
 
 const scones = Recipe { dish: Dish { id: "scones", name: "Scones", skills: [:oven, :pastry] } }
@@ -158,7 +158,7 @@ fn report_on(suppers: List<Supper>, cards: List<Recipe>) -> Text {
   }
 
   tab = open_stored("/", diary_text(his_suppers, his_cards))
-  report = choose_copy(tab, diary_text(copied_suppers, copied_cards))
+  report = reload_and_bring_in(tab, diary_text(copied_suppers, copied_cards))
   expect saved(tab).suppers == his_suppers and saved(tab).cards == his_cards
   report
 }
@@ -201,6 +201,6 @@ test "the report says what was added, kept and left out, and counts nothing twic
     [hash, Supper { ..hash, note: "Twice" }, Supper { ..hash, id: "" }],
     [Recipe { ..scones, author: "Ruth" }, Recipe { ..scones, author: "Mother" }],
   )
-  expect choose_copy(tab, contents)
+  expect reload_and_bring_in(tab, contents)
     == "Added 1 supper and 0 cards. Kept your own version of 0 suppers and 1 card that the copy has differently. Left out 1 damaged supper."
 }

@@ -2,8 +2,8 @@ import json
 import test_tabs { BrowserTab, css, open_tab, role }
 import ../screens/dish_names { eggs, potato, salad, sandwich, spaghetti }
 import ../screens/visits {
-  choose_copy, open_plan_of, plan_suppers, planned, remove_first_supper, saved, store_diary, swap,
-  write_down,
+  open_plan_of, plan_suppers, planned, reload_and_bring_in, reload_and_write_down,
+  remove_first_supper, saved, store_diary, swap,
 }
 
 with test_tabs
@@ -61,7 +61,7 @@ test "each thing is listed once, in its group, with the dishes that need it and 
     "Spaghetti {spaghetti} (a bundle as thick as your thumb)",
   ]
 
-  write_down(tab, salad, "Went wrong")
+  reload_and_write_down(tab, salad, "Went wrong")
   tab.click("Week")
   expect listed(tab)[..3] == ["Fruit and vegetables", "Potatoes", "Dairy and eggs"]
 }
@@ -74,7 +74,7 @@ test "a dish that's waiting is off the list, until it's within reach again" {
   remove_first_supper(tab)
   expect whole.filter(it => not listed(tab).has(it))
     == ["Lemons", "New potatoes", "Salmon", "Milk", "Frozen", "Peas"]
-  write_down(tab, spaghetti, "Went well")
+  reload_and_write_down(tab, spaghetti, "Went well")
   tab.click("Week")
   expect listed(tab) == whole.filter(it => it != "Parmesan" and it != "Spaghetti")
 }
@@ -136,9 +136,9 @@ test "a tick waits with its dish, but one that's made meanwhile doesn't cover th
   tap(tab, "Butter")
   expect ticked(tab) == ["Butter"]
   if each(false, true) {
-    write_down(tab, spaghetti, "Went well")
+    reload_and_write_down(tab, spaghetti, "Went well")
   } else {
-    _ = choose_copy(tab, before)
+    _ = reload_and_bring_in(tab, before)
   }
 
   tab.click("Week")
@@ -169,11 +169,11 @@ test "a copy neither adds to the plan and its ticks nor takes from them" {
   other = open_tab("/", browser: "tablet")
   plan_suppers(other, 6)
   tap(other, "Eggs")
-  _ = choose_copy(tab, json.encode(saved(other)))
+  _ = reload_and_bring_in(tab, json.encode(saved(other)))
   expect saved(tab) == his
 
   empty = open_tab("/", browser: "phone")
-  expect choose_copy(empty, json.encode(his))
+  expect reload_and_bring_in(empty, json.encode(his))
     == "Added 2 suppers and 0 cards. The dish you miss is now Shepherd's pie."
   expect saved(empty).plan.is_empty() and saved(empty).ticks.is_empty()
 }

@@ -1,5 +1,5 @@
 import test_tabs { css, in_row, open_tab, role }
-import ./visits { add_card, fill_in_card, open_stored, saved, write_down }
+import ./visits { fill_in_card, open_stored, reload_and_add_card, reload_and_write_down, saved }
 
 with test_tabs
 
@@ -31,7 +31,7 @@ test "a card is tagged from its words and his ticks, and can become the dish tha
 
 test "a card needs a name of its own and a skill" {
   tab = open_tab("/")
-  add_card(tab, "  ", "Bake it")
+  reload_and_add_card(tab, "  ", "Bake it")
   expect tab.is_visible("Give the dish a name.")
   tab.type("What's the dish called?", "beef STEW ")
   expect tab.has_text(role(:alert), "already a dish with that name")
@@ -45,7 +45,7 @@ test "a name of just an invisible character is no name, on a new card or a chang
   name = each("\u{200b}", "\u{200d}", "\u{2060}")
   tab = open_tab("/")
   if each(false, true) {
-    add_card(tab, "Scones", "Bake them")
+    reload_and_add_card(tab, "Scones", "Bake them")
     tab.click("Change this card")
   } else {
     tab.visit("/dishes/new")
@@ -92,9 +92,9 @@ test "whatever he types, each form saves it or says what's wrong" {
 
 test "changing or removing a card leaves what he showed by making it" {
   tab = open_tab("/")
-  add_card(tab, "Rarebit", "Make a cheese sauce")
+  reload_and_add_card(tab, "Rarebit", "Make a cheese sauce")
   card_address = tab.address()
-  write_down(tab, "Rarebit", "Went well")
+  reload_and_write_down(tab, "Rarebit", "Went well")
 
   tab.visit(card_address)
   tab.click("Change this card")
@@ -138,13 +138,13 @@ test "a card that was once saved with an id from the book doesn't pass for the b
   )
   tab.click("Show me the recipe")
   expect tab.texts(css("h1, .alert")) == ["Boiled eggs and toast"]
-  write_down(tab, "Boiled eggs and toast", "Went well")
+  reload_and_write_down(tab, "Boiled eggs and toast", "Went well")
   expect saved(tab).suppers[0].skills == [:boiling] and saved(tab).cards.size == 1
 }
 
 test "a form that was left open doesn't wipe out what he has since copied from her card" {
   tab = open_tab("/")
-  add_card(tab, "Scones", "Bake them")
+  reload_and_add_card(tab, "Scones", "Bake them")
   left_open = open_tab("{tab.address()}/change")
   tab.click("Change this card")
   tab.paste("What goes in it?", "Flour\nButter")

@@ -2,7 +2,10 @@ import json
 import random
 import test_tabs { BrowserTab, css, open_tab, wait }
 import ../rules/diary { Diary }
-import ./visits { add_card, fill_in_supper, open_stored, saved, store_diary, write_down }
+import ./visits {
+  fill_in_supper, open_stored, reload_and_add_card, reload_and_write_down, saved, store_diary,
+  write_down,
+}
 
 with test_tabs
 
@@ -33,7 +36,7 @@ test "a damaged diary is his to save until he says to forget it" {
   expect is_warned(tab) and not tab.is_visible("Save a copy") and tab.is_visible("Bring in a copy")
   expect download(tab, "Save the damaged diary") == cut_short
 
-  write_down(tab, "Tomato soup", "Went well")
+  reload_and_write_down(tab, "Tomato soup", "Went well")
   tab.visit("/diary")
   expect is_warned(tab) and download(tab, "Save the damaged diary") == cut_short
   expect json.try_decode<Diary>(download(tab, "Save a copy"))?.suppers.size == 1
@@ -51,7 +54,7 @@ test "a damaged diary is his to save until he says to forget it" {
 test "a card alone is enough for a copy to be offered beside the warning" {
   tab = open_set_aside(cut_short)
   expect not tab.is_visible("Save a copy")
-  add_card(tab, "Scones", "Bake them")
+  reload_and_add_card(tab, "Scones", "Bake them")
   tab.click("Diary")
   expect is_warned(tab) and download(tab, "Save a copy").contains("Scones")
 }
@@ -59,14 +62,12 @@ test "a card alone is enough for a copy to be offered beside the warning" {
 test "forgetting a damaged diary keeps a supper that there was no room for" {
   tab = open_stored("/diary", cut_short)
   tab.set_storage_full(true)
-  tab.click("Write down a supper")
-  fill_in_supper(tab, "Tomato soup", "Went well")
+  write_down(tab, "Tomato soup", "Went well")
   tab.set_storage_full(each(true, false))
   tab.click("Forget it")
   tab.click("Yes, forget it")
   tab.set_storage_full(false)
-  tab.click("Write down a supper")
-  fill_in_supper(tab, "Beef stew", "Went well")
+  write_down(tab, "Beef stew", "Went well")
   expect saved(tab).suppers.map(it => it.dish_name) == ["Tomato soup", "Beef stew"]
   expect tab.count(css(".alert")) == 0
 }
@@ -75,7 +76,7 @@ test "his yes doesn't take a supper that another tab saved while he was being as
   tab = open_stored("/diary", cut_short)
   tab.click("Forget it")
   other = open_tab("/")
-  write_down(other, "Tomato soup", "Went well")
+  reload_and_write_down(other, "Tomato soup", "Went well")
   tab.click("Yes, forget it")
   expect not is_warned(tab) and not is_warned(other) and saved(tab).suppers.size == 1
 }

@@ -5,7 +5,7 @@ import ../rules/dish { Dish }
 import ../rules/examples { march }
 import ../rules/recipe { Recipe }
 import ../rules/supper { Supper }
-import ./visits { choose_copy, cooked, open_stored, saved }
+import ./visits { cooked, open_stored, reload_and_bring_in, saved }
 
 with test_tabs
 
@@ -35,7 +35,8 @@ test "a damaged supper is left out of a copy, and the rest comes in" {
     damaged_copy(`["frying"],"outcome":"well"`, `["frying"]`),
   )
   tab = open_tab("/")
-  expect choose_copy(tab, contents) == "Added 1 supper and 1 card. Left out 1 damaged supper."
+  expect reload_and_bring_in(tab, contents)
+    == "Added 1 supper and 1 card. Left out 1 damaged supper."
   expect tab.texts(css(".entry h3, .note")) == ["Boiled eggs and toast", "Ten minutes is right"]
 }
 
@@ -44,12 +45,12 @@ test "a card with an unknown skill is left out, and a damaged plan keeps nothing
     (damaged_copy("sauce", "grilling"), "Added 2 suppers and 0 cards. Left out 1 damaged card."),
     (damaged_copy("2027-03-01", "2027-01-32"), "Added 2 suppers and 1 card."),
   )
-  expect choose_copy(open_tab("/"), contents) == report
+  expect reload_and_bring_in(open_tab("/"), contents) == report
 }
 
 test "an entry that's null, or has a part twice, is damaged too, however the file is laid out" {
   contents = damaged_copy(`"suppers":[`, `"suppers":[null,{"id":"a","id":"b"},`)
-  expect choose_copy(open_tab("/"), each(copy contents, json.pretty(contents)))
+  expect reload_and_bring_in(open_tab("/"), each(copy contents, json.pretty(contents)))
     == "Added 2 suppers and 1 card. Left out 2 damaged suppers."
 }
 
@@ -65,7 +66,7 @@ test "a copy that's cut short, or lacks either list, is refused" {
     damaged_copy(`"suppers"`, `"suppers":7,"dinners"`),
   )
   tab = open_tab("/")
-  expect choose_copy(tab, contents) == refusal and tab.stored(:unsent, "diary") is none
+  expect reload_and_bring_in(tab, contents) == refusal and tab.stored(:unsent, "diary") is none
 }
 
 test "a saved diary with one damaged supper is still kept whole, and warned of" {
@@ -81,9 +82,9 @@ test "a missed card that was damaged is named only once a mended copy brings it"
   diary.miss("gravy")
   mended = json.encode(diary)
   tab = open_tab("/")
-  expect choose_copy(tab, mended.replace("sauce", "grilling"))
+  expect reload_and_bring_in(tab, mended.replace("sauce", "grilling"))
     == "Added 2 suppers and 0 cards. Left out 1 damaged card."
-  expect choose_copy(tab, mended)
+  expect reload_and_bring_in(tab, mended)
     == "Added 0 suppers and 1 card. The dish you miss is now Ruth's gravy."
   expect saved(tab).cards == [gravy]
 }
@@ -126,7 +127,7 @@ test "wherever a copy is damaged, only that entry is lost, and a supper or a car
   // No part of a diary can be a Bool.
   expect tree.put_at(path.map(step => step[..]), :bool(true))
   tab = open_tab("/")
-  report = choose_copy(tab, tree.json())
+  report = reload_and_bring_in(tab, tree.json())
   kept = saved(tab)
 
   var suppers = whole.suppers, cards = whole.cards, turned_down = whole.turned_down

@@ -4,7 +4,9 @@ import test_tabs { BrowserTab, css, open_tab, wait }
 import ../rules/diary { Diary }
 import ../rules/examples { march }
 import ../rules/supper { Supper }
-import ./visits { choose_copy, cooked, open_diary, open_stored, save_copy, write_down }
+import ./visits {
+  cooked, open_diary, open_stored, reload_and_bring_in, reload_and_write_down, save_copy,
+}
 
 with test_tabs
 
@@ -28,13 +30,13 @@ fn copied_from(tab: BrowserTab) -> BrowserTab {
   tab.reload()
   contents = save_copy(tab)
   other = open_tab("/", browser: "tablet")
-  _ = choose_copy(other, contents)
+  _ = reload_and_bring_in(other, contents)
   other
 }
 
 test "a misdated note stays behind the one that he wrote next, until he corrects it" {
   var tab = open_diary("/", [omelet("misdated", 4, "More salt")])
-  write_down(tab, "Cheese omelet", "Went well", note: "Less salt")
+  reload_and_write_down(tab, "Cheese omelet", "Went well", note: "Less salt")
   expect last_note(tab) == "Less salt"
   tab = days_later(tab, 3)
   expect last_note(tab) == "Less salt"
@@ -56,7 +58,7 @@ test "a copy's note displaces his own only if it's from a later day" {
   tab = open_diary("/", [Supper { ..omelet("his", 1, "Less salt"), day: his_day }])
   var other = Diary()
   other.write(omelet("other", 1, "More salt"), march(1))
-  expect choose_copy(tab, json.encode(other)) == "Added 1 supper and 0 cards."
+  expect reload_and_bring_in(tab, json.encode(other)) == "Added 1 supper and 0 cards."
   expect tab.texts(css(".note")).sorted() == ["Less salt", "More salt"]
   expect last_note(tab) == expected
   expect last_note(copied_from(tab)) == expected
@@ -69,7 +71,7 @@ test "a diary or a copy from an earlier version has the last notes that it had" 
   expect last_note(tab) == "Second"
 
   other = open_tab("/", browser: "tablet")
-  _ = choose_copy(other, contents)
+  _ = reload_and_bring_in(other, contents)
   expect last_note(other) == "Second"
   other.close()
   expect last_note(days_later(tab, 3)) == "Misdated"

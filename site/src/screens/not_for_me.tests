@@ -8,8 +8,8 @@ import ./dish_names {
   eggs, hash, mash, pie, potato, salad, salmon, sandwich, soup, spaghetti, stew,
 }
 import ./visits {
-  bring_in, choose_copy, cooked, open_diary, open_plan_of, open_recipe, open_usual_diary,
-  plan_suppers, planned, save_copy, saved, store_diary, suggested, turn_down, write_down,
+  bring_in, cooked, go_to_recipe, open_diary, open_plan_of, open_usual_diary, plan_suppers, planned,
+  reload_and_bring_in, reload_and_write_down, save_copy, saved, store_diary, suggested, turn_down,
 }
 
 with test_tabs
@@ -37,7 +37,7 @@ fn boiling(tab: BrowserTab) -> Text {
 test "a dish is on the last shelf from when he turns it down until he asks for it again" {
   tab = open_usual_diary()
   before = saved(tab)
-  open_recipe(tab, salmon)
+  go_to_recipe(tab, salmon)
   expect tab.texts(css(".spread button")) == ["Make this next", "I miss this one", "Not for me"]
   tab.click("Not for me")
   expect tab.texts(css(".spread button")) == ["I miss this one", "Offer it again"]
@@ -61,13 +61,13 @@ test "he keeps his skill and his note, and a supper of it counts and leaves it t
   turn_down(tab, eggs)
   expect tab.texts(css(".spread blockquote")) == ["Ten minutes is right"]
   expect boiling(tab) == "Shown once"
-  write_down(tab, eggs, "Went well")
+  reload_and_write_down(tab, eggs, "Went well")
   expect boiling(tab) == "Taking hold" and shelved(tab) == [eggs]
 }
 
 test "the dish that he misses can't be turned down, and coming to miss one undoes that" {
   tab = open_usual_diary()
-  open_recipe(tab, pie)
+  go_to_recipe(tab, pie)
   expect tab.texts(css(".spread button")).is_empty()
   turn_down(tab, salmon)
   turn_down(tab, stew)
@@ -105,7 +105,7 @@ test "turning down his choice ends it, and offering it again doesn't bring the c
   tab.click("Make this instead: {spaghetti}")
   turn_down(tab, spaghetti)
   expect suggested(tab) == [salad, potato, sandwich]
-  open_recipe(tab, spaghetti)
+  go_to_recipe(tab, spaghetti)
   expect not tab.is_visible("Make this next")
   tab.click("Offer it again")
   expect tab.is_visible("Make this next")
@@ -149,7 +149,7 @@ test "another dish takes the next step's place, until he asks for it again" {
   turn_down(tab, salad)
   expect suggested(tab) == [hash, potato, spaghetti]
   expect tab.texts(css(".lesson strong")) == ["One new skill: chopping."] and path(tab)[0] == hash
-  open_recipe(tab, salad)
+  go_to_recipe(tab, salad)
   tab.click("Offer it again")
   expect suggested(tab) == [salad, potato, spaghetti] and path(tab) == before
   expect shelved(tab).is_empty()
@@ -224,29 +224,29 @@ test "a copy adds the dishes that it has turned down, apart from the one that he
   contents = save_copy(tab)
 
   empty = open_tab("/", browser: "tablet")
-  expect choose_copy(empty, contents)
+  expect reload_and_bring_in(empty, contents)
     == "Added 2 suppers and 0 cards. The dish you miss is now Shepherd's pie. Turned down 2 dishes."
-  expect choose_copy(empty, contents) == "Added 0 suppers and 0 cards."
+  expect reload_and_bring_in(empty, contents) == "Added 0 suppers and 0 cards."
   expect shelved(empty) == [salmon, stew]
 
   other = open_tab("/dishes/beef-stew", browser: "phone")
   other.click("I miss this one")
   turn_down(other, "Pancakes for supper")
-  expect choose_copy(other, contents) == "Added 2 suppers and 0 cards. Turned down 1 dish."
+  expect reload_and_bring_in(other, contents) == "Added 2 suppers and 0 cards. Turned down 1 dish."
   expect shelved(other) == [salmon, "Pancakes for supper"]
 }
 
 test "an old copy doesn't have him miss a dish that he has since turned down" {
   set_time_limit(120s)
   tab = open_usual_diary()
-  open_recipe(tab, salmon)
+  go_to_recipe(tab, salmon)
   tab.click("I miss this one")
   contents = save_copy(tab)
   tab.visit("/path/choose")
   tab.click("None for now")
   turn_down(tab, salmon)
 
-  expect choose_copy(tab, contents) == "Added 0 suppers and 0 cards."
+  expect reload_and_bring_in(tab, contents) == "Added 0 suppers and 0 cards."
   expect shelved(tab) == [salmon]
   tab.click("Path")
   expect tab.is_visible("Is there a dish you miss?")
@@ -281,7 +281,7 @@ test "whatever either diary has, the report says what the copy did to Path and t
   tab = open_tab("/")
   store_diary(tab, json.encode(his))
   (had_missed, had_shelved) = (missed(tab), shelved(tab))
-  report = choose_copy(tab, json.encode(random_diary(2 * seed + 1)))
+  report = reload_and_bring_in(tab, json.encode(random_diary(2 * seed + 1)))
   (now_missed, now_shelved) = (missed(tab), shelved(tab))
   expect had_shelved.all(name => now_shelved.has(name))
 

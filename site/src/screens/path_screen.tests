@@ -1,5 +1,5 @@
 import test_tabs { css, open_tab, wait }
-import ./visits { cooked, open_diary, write_down }
+import ./visits { cooked, open_diary, reload_and_write_down }
 
 with test_tabs
 
@@ -49,7 +49,7 @@ test "cooking what's suggested each day gets him from nothing to the dish that h
   for day in 0..6 {
     if day > 0 { wait(24h) }
     name = tab.texts(css(".best h2"))[0]
-    write_down(tab, name, "Went well")
+    reload_and_write_down(tab, name, "Went well")
     eaten.push(name)
   }
 

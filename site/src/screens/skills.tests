@@ -1,5 +1,5 @@
 import test_tabs { BrowserTab, css, in_row, open_tab, wait }
-import ./visits { cooked, open_diary, write_down }
+import ./visits { cooked, open_diary, reload_and_write_down }
 
 with test_tabs
 
@@ -28,24 +28,27 @@ test "each skill shows its stage, its good days and its plant" {
 test "three good suppers in a day count once, and three days make a skill dependable" {
   set_time_limit(120s)
   tab = open_tab("/")
-  for _ in 0..3 { write_down(tab, "Fried egg on toast", "Went well") }
+  for _ in 0..3 {
+    reload_and_write_down(tab, "Fried egg on toast", "Went well")
+  }
+
   expect tab.texts(css(".tonight li")) == ["Frying went right for the first time."]
   wait(24h)
   expect tab.count(css(".tonight")) == 0
-  write_down(tab, "Fried egg on toast", "Went well")
+  reload_and_write_down(tab, "Fried egg on toast", "Went well")
   expect tab.texts(css(".tonight li")) == ["Frying is taking hold."]
   wait(24h)
-  write_down(tab, "Cheese omelet", "Went well")
+  reload_and_write_down(tab, "Cheese omelet", "Went well")
   expect tab.texts(css(".tonight li"))
     == ["Frying is now dependable.", "Whisking went right for the first time."]
 }
 
 test "bad suppers leave a skill dependable" {
   tab = open_diary("/", List.filled_by(3, i => cooked(i + 1, "fried-egg")))
-  write_down(tab, "Cheese omelet", "Went wrong")
+  reload_and_write_down(tab, "Cheese omelet", "Went wrong")
   expect tab.has_text(css(".tonight"), "You haven't lost") and tab.count(css(".tonight li")) == 0
   expect standing(tab, "Frying") == ["Dependable", "3 good days, last on Feb 3, 2027"]
-  write_down(tab, "Fried egg on toast", "Went wrong")
+  reload_and_write_down(tab, "Fried egg on toast", "Went wrong")
   expect standing(tab, "Frying")
     == ["Dependable", "3 good days, last on Feb 3, 2027", "Tricky lately"]
 }

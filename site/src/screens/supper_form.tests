@@ -1,5 +1,5 @@
 import test_tabs { css, open_blank_tab, open_tab, role, wait }
-import ./visits { saved, write_down }
+import ./visits { reload_and_write_down, saved }
 
 with test_tabs
 
@@ -40,7 +40,7 @@ test "a half-filled form says what's missing, and saves nothing" {
 
 test "tomorrow's supper can't be written down, even once the page is suggesting it" {
   tab = open_tab("/")
-  write_down(tab, "Tomato soup", "Went well")
+  reload_and_write_down(tab, "Tomato soup", "Went well")
   tab.visit("/supper?made=omelet")
   tab.click("Went well")
   tab.type("Which day was it?", "2027-03-02")
@@ -65,7 +65,7 @@ test "the blame is dropped if he changes the dish, or decides that it went well"
 test "a supper is dated by his own clock" {
   tab = open_blank_tab()
   tab.set_time_zone("Pacific/Honolulu")
-  write_down(tab, "Tomato soup", "Went well")
+  reload_and_write_down(tab, "Tomato soup", "Went well")
   expect "{saved(tab).suppers[0].day}" == "2027-02-28"
 }
 

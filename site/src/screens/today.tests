@@ -1,6 +1,6 @@
 import test_tabs { css, open_tab }
 import ../rules/supper { Supper }
-import ./visits { cooked, open_diary, write_down }
+import ./visits { cooked, open_diary, reload_and_write_down }
 
 with test_tabs
 
@@ -35,7 +35,7 @@ test "a supper that's already dated next year hides neither tonight's note nor h
   eggs = cooked(1, "fried-egg", outcome: :badly, note: "Misdated")
   next_year = eggs.day.plus_days(365) else panic("there's a next year")
   tab = open_diary("/", [Supper { ..eggs, day: next_year }], missed_id: "omelet")
-  write_down(tab, "Fried egg on toast", "So-so", note: "Use the lid")
+  reload_and_write_down(tab, "Fried egg on toast", "So-so", note: "Use the lid")
   tab.click("Path")
   expect tab.texts(css(".is-next h2, blockquote")) == ["Fried egg on toast", "Use the lid"]
   tab.click("Fried egg on toast")
@@ -76,9 +76,9 @@ test "a supper that's dated next year doesn't pass for last night's" {
 
 test "a dish that he chose for tomorrow, and then made tonight, isn't suggested for tomorrow" {
   tab = open_tab("/")
-  write_down(tab, "Boiled eggs and toast", "Went well")
+  reload_and_write_down(tab, "Boiled eggs and toast", "Went well")
   tab.click("Make this instead: Buttered spaghetti")
-  write_down(tab, "Buttered spaghetti", "Went well")
+  reload_and_write_down(tab, "Buttered spaghetti", "Went well")
   expect tab.texts(css(".best .eyebrow, .best h2")) == ["For tomorrow", "Ham and cheese salad"]
 }
 

@@ -2,23 +2,17 @@ import json
 import test_tabs { BrowserTab, css, open_tab }
 import ../rules/diary { Diary }
 import ./visits {
-  add_card, bring_in, choose_copy, cooked, fill_in_card, fill_in_supper, open_diary, open_recipe,
-  open_usual_diary, plan_suppers, planned, save_copy, saved, swap, turn_down,
+  bring_in, cooked, fill_in_card, fill_in_supper, go_to_recipe, open_diary, open_usual_diary,
+  plan_suppers, planned, reload_and_add_card, reload_and_bring_in, save_copy, saved, swap,
+  turn_down, write_down,
 }
 
 with test_tabs
 
-// Unlike `write_down`, this doesn't load the page again.
-fn cook(tab: BrowserTab, dish_name: Str) {
-  tab.click("Today")
-  tab.click("Write down a supper")
-  fill_in_supper(tab, dish_name, "Went well")
-}
-
 test "with a supper unsaved, a reload asks, and moving between screens doesn't" {
   tab = open_tab("/")
   tab.set_storage_full(true)
-  cook(tab, "Tomato soup")
+  write_down(tab, "Tomato soup", "Went well")
   tab.click("Skills")
   tab.click("Diary")
   tab.back()
@@ -30,9 +24,9 @@ test "with a supper unsaved, a reload asks, and moving between screens doesn't" 
 test "once a later save has taken in the unsaved supper, a reload asks nothing" {
   tab = open_tab("/")
   tab.set_storage_full(true)
-  cook(tab, "Tomato soup")
+  write_down(tab, "Tomato soup", "Went well")
   tab.set_storage_full(false)
-  cook(tab, "Beef stew")
+  write_down(tab, "Beef stew", "Went well")
   tab.click("Diary")
   tab.reload()
   expect tab.browser_messages().is_empty()
@@ -61,13 +55,13 @@ pub fn open_full_diary() -> BrowserTab {
   tab = open_diary("/", [cooked(1, "omelet")])
   turn_down(tab, "Pancakes for supper")
   plan_suppers(tab, 2)
-  add_card(tab, "Scones", "Bake them")
+  reload_and_add_card(tab, "Scones", "Bake them")
   tab
 }
 
 pub fn make(tab: BrowserTab, change: Change) {
   match change {
-    :supper => cook(tab, "Tomato soup")
+    :supper => write_down(tab, "Tomato soup", "Went well")
     :correction => {
       tab.click("Diary")
       tab.click("Change Cheese omelet on Feb 1, 2027")
@@ -100,7 +94,7 @@ pub fn make(tab: BrowserTab, change: Change) {
     :plan => plan_suppers(tab, 4)
     :turning_down => tab.click("Not for me")
     :offering_again => {
-      open_recipe(tab, "Pancakes for supper")
+      go_to_recipe(tab, "Pancakes for supper")
       tab.click("Offer it again")
     }
     :swap => {
@@ -140,7 +134,7 @@ test "the sample asks nothing, but doesn't hide that his own change is unsaved" 
   tab.set_storage_full(true)
   if has_own_change { make(tab, :choice) }
   tab.click("Look around a sample diary")
-  cook(tab, "Tomato soup")
+  write_down(tab, "Tomato soup", "Went well")
   tab.reload()
   expect tab.browser_messages().size == if has_own_change { 1 } else { 0 }
 }
@@ -148,10 +142,10 @@ test "the sample asks nothing, but doesn't hide that his own change is unsaved" 
 test "a tab that another has overtaken goes on asking, and he recovers by a copy" {
   tab = open_tab("/")
   tab.set_storage_full(true)
-  cook(tab, "Tomato soup")
+  write_down(tab, "Tomato soup", "Went well")
   tab.set_storage_full(false)
-  cook(open_tab("/"), "Beef stew")
-  cook(tab, "Cheese omelet")
+  write_down(open_tab("/"), "Beef stew", "Went well")
+  write_down(tab, "Cheese omelet", "Went well")
   expect tab.has_text(css(".alert"), "couldn't save")
 
   contents = save_copy(tab)
@@ -200,7 +194,7 @@ test "he's told beforehand that a copy won't restore a corrected note" {
 
   contents = save_copy(tab)
   tab.set_storage_full(false)
-  expect choose_copy(tab, contents)
+  expect reload_and_bring_in(tab, contents)
     == "Added 0 suppers and 0 cards. Kept your own version of 1 supper and 0 cards that the copy has differently."
   expect tab.texts(css(".note")) == ["Ten minutes is right"]
 }
@@ -214,7 +208,7 @@ test "whatever he changed, a copy restores it or he was told to note it on paper
   told = tab.texts(css(".unsaved"))
   contents = save_copy(tab)
   tab.set_storage_full(false)
-  _ = choose_copy(tab, contents)
+  _ = reload_and_bring_in(tab, contents)
 
   is_restored = saved(tab) == json.decode<Diary>(contents)
   if change is :supper | :new_card { expect is_restored }

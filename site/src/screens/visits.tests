@@ -1,4 +1,7 @@
-// Opens the page on a diary that's already been written in. The page's today is March 1, 2027.
+// The steps that the page's tests share. The page's today is March 1, 2027.
+//
+// A helper that begins with `open_` opens a new tab. One that begins with `reload_` loads the page
+// again, which loses an unsaved change and closes the sample. No other one loads the page.
 import json
 import test_tabs { BrowserTab, css, open_tab }
 import ../book/book
@@ -48,11 +51,17 @@ pub fn saved(tab: BrowserTab) -> Diary {
 }
 
 pub fn write_down(tab: BrowserTab, dish_name: Str, outcome: Str, note: Str = "") {
+  tab.click("Today")
+  tab.click("Write down a supper")
+  fill_in_supper(tab, dish_name, outcome, note: note)
+}
+
+pub fn reload_and_write_down(tab: BrowserTab, dish_name: Str, outcome: Str, note: Str = "") {
   tab.visit("/supper")
   fill_in_supper(tab, dish_name, outcome, note: note)
 }
 
-// This begins at the form, so a test can get there without loading the page again.
+// This begins at the form.
 pub fn fill_in_supper(tab: BrowserTab, dish_name: Str, outcome: Str, note: Str = "") {
   tab.type("Or pick from all the dishes", dish_name)
   tab.click(outcome)
@@ -61,7 +70,7 @@ pub fn fill_in_supper(tab: BrowserTab, dish_name: Str, outcome: Str, note: Str =
 }
 
 // Leaves the tab on the new card's page.
-pub fn add_card(tab: BrowserTab, name: Str, method: Str) {
+pub fn reload_and_add_card(tab: BrowserTab, name: Str, method: Str) {
   tab.visit("/dishes/new")
   fill_in_card(tab, name, method)
 }
@@ -127,27 +136,25 @@ pub fn save_copy(tab: BrowserTab) -> Text {
   (tab.downloads().last() else panic("nothing was downloaded")).text()
 }
 
-// Returns the report.
-pub fn choose_copy(tab: BrowserTab, contents: [u8]) -> Text {
-  tab.visit("/diary")
-  bring_in(tab, contents)
-}
-
-// This begins on Diary, so a test can get there without loading the page again.
+// This begins on Diary, and returns the report.
 pub fn bring_in(tab: BrowserTab, contents: [u8]) -> Text {
   tab.add_file("copy.json", "application/json", contents)
   tab.type(css("input[type=file]"), "copy.json")
   tab.texts(css(".report"))[0]
 }
 
-// This doesn't load the page again, so it works in the sample and with an unsaved change.
-pub fn open_recipe(tab: BrowserTab, dish_name: Str) {
+pub fn reload_and_bring_in(tab: BrowserTab, contents: [u8]) -> Text {
+  tab.visit("/diary")
+  bring_in(tab, contents)
+}
+
+pub fn go_to_recipe(tab: BrowserTab, dish_name: Str) {
   tab.click("Dishes")
   tab.click(css(".tile strong", text: dish_name))
 }
 
 // Leaves the tab on the dish's page.
 pub fn turn_down(tab: BrowserTab, dish_name: Str) {
-  open_recipe(tab, dish_name)
+  go_to_recipe(tab, dish_name)
   tab.click("Not for me")
 }

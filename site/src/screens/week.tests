@@ -1,8 +1,8 @@
 import test_tabs { BrowserTab, css, open_tab, wait }
 import ./dish_names { eggs, mash, potato, salad, salmon, sandwich, spaghetti }
 import ./visits {
-  fill_in_supper, open_plan_of, open_usual_diary, plan_suppers, planned, remove_first_supper, saved,
-  swap, write_down,
+  fill_in_supper, open_plan_of, open_usual_diary, plan_suppers, planned, reload_and_write_down,
+  remove_first_supper, saved, swap,
 }
 
 with test_tabs
@@ -71,7 +71,7 @@ test "a dish that's put out of reach keeps its place, until it's within reach ag
   expect tab.texts(css(".news"))[1] == "One new skill: boiling."
   expect tab.count(css("blockquote")) == 0
 
-  write_down(tab, spaghetti, "Went well")
+  reload_and_write_down(tab, spaghetti, "Went well")
   tab.click("Week")
   expect planned(tab) == [salad, potato, sandwich, mash, eggs, salmon]
   expect not tab.is_visible("Not yet")
@@ -91,7 +91,7 @@ test "the plan outlasts a late supper, a bad night and the days, and only his ch
   tab.visit("/supper")
   tab.type("Which day was it?", "2027-02-28")
   fill_in_supper(tab, spaghetti, "Went well")
-  write_down(tab, salad, "Went wrong")
+  reload_and_write_down(tab, salad, "Went wrong")
   expect suggested_with_marks(tab) == marked([spaghetti, potato, sandwich])
 
   tab.close()
