@@ -6,7 +6,7 @@ import ../rules/recipe { Recipe }
 import ../rules/supper { Supper }
 import ../screens/visits {
   cooked, diary_text, lumpy, open_diary, open_stored, reload_and_add_card, reload_and_bring_in,
-  reload_and_write_down, save_copy, saved, write_down,
+  reload_and_write_down, save_copy, saved,
 }
 
 with test_tabs
@@ -68,24 +68,6 @@ test "some other file changes nothing" {
   expect reload_and_bring_in(tab, each("Dear Walter", `{}`).bytes)
     .contains("isn't a copy of a diary")
   expect saved(tab).suppers.size == 1
-}
-
-test "he's told if a supper couldn't be saved, and can still keep a copy of it" {
-  tab = open_tab("/")
-  tab.set_storage_full(true)
-  reload_and_write_down(tab, "Tomato soup", "Went well")
-  expect tab.has_text(css(".alert"), "couldn't save") and not tab.is_visible("It's in the diary.")
-  expect save_copy(tab).contains("Tomato soup")
-
-  tab.set_storage_full(false)
-  write_down(tab, "Beef stew", "Went well")
-  expect saved(tab).suppers.map(it => it.dish_name) == ["Tomato soup", "Beef stew"]
-  expect tab.count(css(".alert")) == 0 and tab.is_visible("It's in the diary.")
-}
-
-test "he's told if the saved diary is damaged" {
-  tab = open_stored("/", `{"suppers": [`)
-  expect tab.has_text(css(".alert"), "couldn't be read")
 }
 
 test "a copy that's brought in while another tab has a supper half written loses neither" {

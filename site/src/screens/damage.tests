@@ -3,8 +3,7 @@ import random
 import test_tabs { BrowserTab, css, open_tab, wait }
 import ../rules/diary { Diary }
 import ./visits {
-  fill_in_supper, open_stored, reload_and_add_card, reload_and_write_down, saved, store_diary,
-  write_down,
+  open_stored, reload_and_add_card, reload_and_write_down, saved, store_diary, write_down,
 }
 
 with test_tabs
@@ -29,6 +28,11 @@ fn download(tab: BrowserTab, button: Str) -> Text {
   file = tab.downloads()[before]
   expect file.name.contains("damaged") == (button == "Save the damaged diary")
   file.text()
+}
+
+test "he's told if the saved diary is damaged" {
+  tab = open_stored("/", cut_short)
+  expect tab.has_text(css(".alert"), "couldn't be read")
 }
 
 test "a damaged diary is his to save until he says to forget it" {

@@ -6,7 +6,7 @@ import ../rules/dish { Dish }
 import ../rules/examples { march }
 import ../rules/recipe { Recipe }
 import ../rules/supper { Supper }
-import ./unsaved { Change, make, open_full_diary }
+import ./changes { Change, make_change, open_full_diary }
 import ./visits { bring_in, cooked, diary_text, open_diary, open_usual_diary, plan_suppers }
 
 with test_tabs
@@ -79,7 +79,7 @@ test "whatever he changed, the warning is in view" {
   tab = open_full_diary()
   tab.resize(each(390, 1280), 800)
   tab.set_storage_full(true)
-  make(tab, Change.all[each(0..Change.all.size)])
+  make_change(tab, Change.all[each(0..Change.all.size)])
   expect is_in_view(tab, warning)
 }
 

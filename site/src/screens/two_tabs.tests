@@ -5,15 +5,15 @@ import test_tabs { BrowserTab, open_tab, role }
 import ../rules/diary { Diary }
 import ../rules/examples { dish_of }
 import ../rules/recipe { Recipe }
-import ../rules/supper { Supper }
-import ./visits { cooked, lumpy, saved, store_diary }
+import ../rules/supper
+import ./visits { lumpy, saved, store_diary }
 
 with test_tabs
 
-type Change = fill(label: Text, text: Text) | pick(target: Text)
+type Correction = fill(label: Text, text: Text) | pick(target: Text)
 
-// Gives the diary once both changes have been saved, each in a tab of its own.
-fn after_both(address: Str, first: Change, second: Change, is_left_open: Bool) -> Diary {
+// Gives the diary once both corrections have been saved, each in a tab of its own.
+fn after_both(address: Str, first: Correction, second: Correction, is_left_open: Bool) -> Diary {
   var start = Diary()
   start.write(lumpy, lumpy.day)
   start.save_card(Recipe { dish: dish_of("scones", [:oven]), method: ["Bake them"] })
@@ -22,9 +22,9 @@ fn after_both(address: Str, first: Change, second: Change, is_left_open: Bool) -
   store_diary(one, json.encode(start))
   one.visit(address)
   if is_left_open { other.visit(address) }
-  make(one, first)
+  correct(one, first)
   if not is_left_open { other.visit(address) }
-  make(other, second)
+  correct(other, second)
 
   diary = saved(other)
   one.close()
@@ -32,8 +32,8 @@ fn after_both(address: Str, first: Change, second: Change, is_left_open: Bool) -
   diary
 }
 
-fn make(tab: BrowserTab, change: Change) {
-  match change {
+fn correct(tab: BrowserTab, correction: Correction) {
+  match correction {
     :fill(label, text) => tab.type(label, text)
     :pick(target) => tab.click(target)
   }
@@ -41,27 +41,27 @@ fn make(tab: BrowserTab, change: Change) {
   tab.click(if tab.is_visible("Save the card") { "Save the card" } else { "Save in the diary" })
 }
 
-fn expect_neither_is_lost(address: Str, changes: [Change], first: Int) {
-  second = changes[(first + 1) % changes.size]
-  expect after_both(address, changes[first], second, true)
-    == after_both(address, changes[first], second, false)
+fn expect_neither_is_lost(address: Str, corrections: [Correction], first: Int) {
+  second = corrections[(first + 1) % corrections.size]
+  expect after_both(address, corrections[first], second, true)
+    == after_both(address, corrections[first], second, false)
 }
 
 test "a correction to any part of a supper outlasts one from a form that was already open" {
   set_time_limit(120s)
-  changes: List<Change> = [
+  corrections: List<Correction> = [
     :fill("A note for next time", "Stir"),
     :pick("Boiling"),
     :fill("Which day was it?", "2027-02-03"),
     :fill("Or pick from all the dishes", "Sausages, mash and gravy"),
     :pick("Went wrong"),
   ]
-  expect_neither_is_lost("/diary/macaroni-2", changes, each(0..changes.size))
+  expect_neither_is_lost("/diary/macaroni-2", corrections, each(0..corrections.size))
 }
 
 test "a correction to any part of a card outlasts one from a form that was already open" {
   set_time_limit(120s)
-  changes: List<Change> = [
+  corrections: List<Correction> = [
     :fill("What's the dish called?", "Buns"),
     :fill("Whose recipe is it?", "Ruth"),
     :fill("How long does it take?", "Ages"),
@@ -70,5 +70,5 @@ test "a correction to any part of a card outlasts one from a form that was alrea
     :pick(role(:checkbox, "Making pastry")),
     :pick(role(:radio, "Beef stew")),
   ]
-  expect_neither_is_lost("/dishes/scones/change", changes, each(0..changes.size))
+  expect_neither_is_lost("/dishes/scones/change", corrections, each(0..corrections.size))
 }

@@ -1,13 +1,26 @@
 import json
-import test_tabs { BrowserTab, css, open_tab }
+import test_tabs { css, open_tab }
 import ../rules/diary { Diary }
+import ./changes { Change, make_change, open_full_diary }
 import ./visits {
-  bring_in, cooked, fill_in_card, fill_in_supper, go_to_recipe, open_diary, open_usual_diary,
-  plan_suppers, planned, reload_and_add_card, reload_and_bring_in, save_copy, saved, swap,
-  turn_down, write_down,
+  bring_in, open_usual_diary, plan_suppers, planned, reload_and_bring_in, reload_and_write_down,
+  save_copy, saved, turn_down, write_down,
 }
 
 with test_tabs
+
+test "he's told if a supper couldn't be saved, and can still keep a copy of it" {
+  tab = open_tab("/")
+  tab.set_storage_full(true)
+  reload_and_write_down(tab, "Tomato soup", "Went well")
+  expect tab.has_text(css(".alert"), "couldn't save") and not tab.is_visible("It's in the diary.")
+  expect save_copy(tab).contains("Tomato soup")
+
+  tab.set_storage_full(false)
+  write_down(tab, "Beef stew", "Went well")
+  expect saved(tab).suppers.map(it => it.dish_name) == ["Tomato soup", "Beef stew"]
+  expect tab.count(css(".alert")) == 0 and tab.is_visible("It's in the diary.")
+}
 
 test "with a supper unsaved, a reload asks, and moving between screens doesn't" {
   tab = open_tab("/")
@@ -33,96 +46,13 @@ test "once a later save has taken in the unsaved supper, a reload asks nothing" 
   expect tab.texts(css(".entry h3")) == ["Beef stew", "Tomato soup"]
 }
 
-pub type Change =
-  | supper
-  | correction
-  | removal
-  | new_card
-  | card
-  | card_removal
-  | choice
-  | goal
-  | copied_in
-  | plan
-  | turning_down
-  | offering_again
-  | swap
-  | take_off
-  | tick
-
-// A diary in which each Change can be made. It leaves the tab on a card's page.
-pub fn open_full_diary() -> BrowserTab {
-  tab = open_diary("/", [cooked(1, "omelet")])
-  turn_down(tab, "Pancakes for supper")
-  plan_suppers(tab, 2)
-  reload_and_add_card(tab, "Scones", "Bake them")
-  tab
-}
-
-pub fn make(tab: BrowserTab, change: Change) {
-  match change {
-    :supper => write_down(tab, "Tomato soup", "Went well")
-    :correction => {
-      tab.click("Diary")
-      tab.click("Change Cheese omelet on Feb 1, 2027")
-      fill_in_supper(tab, "Cheese omelet", "So-so")
-    }
-    :removal => {
-      tab.click("Diary")
-      tab.click("Remove Cheese omelet on Feb 1, 2027")
-      tab.click("Remove it")
-    }
-    :new_card => {
-      tab.click("Dishes")
-      tab.click("Add a recipe card")
-      fill_in_card(tab, "Trifle", "Whisk it")
-    }
-    :card => {
-      tab.click("Change this card")
-      tab.type("Whose recipe is it?", "Ruth")
-      tab.click("Save the card")
-    }
-    :card_removal => {
-      tab.click("Remove this card")
-      tab.click("Remove it")
-    }
-    :choice => {
-      tab.click("Today")
-      tab.click(css(".other:first-child button"))
-    }
-    :goal => tab.click("I miss this one")
-    :plan => plan_suppers(tab, 4)
-    :turning_down => tab.click("Not for me")
-    :offering_again => {
-      go_to_recipe(tab, "Pancakes for supper")
-      tab.click("Offer it again")
-    }
-    :swap => {
-      tab.click("Week")
-      swap(tab, planned(tab)[1], "Scones")
-    }
-    :take_off => {
-      tab.click("Week")
-      tab.click("Take off {planned(tab)[1]}")
-    }
-    :tick => {
-      tab.click("Week")
-      tab.click(css(".group:last-child li:last-child label"))
-    }
-    :copied_in => {
-      tab.click("Diary")
-      _ = bring_in(tab, `{"suppers": [], "cards": [], "missed_id": "quiche"}`)
-    }
-  }
-}
-
 test "whatever he changed, a reload asks exactly when the change wasn't saved" {
   set_time_limit(120s)
   is_full = each(true, false)
   tab = open_full_diary()
   before = saved(tab)
   tab.set_storage_full(is_full)
-  make(tab, Change.all[each(0..Change.all.size)])
+  make_change(tab, Change.all[each(0..Change.all.size)])
   tab.reload()
   expect (saved(tab) == before) == is_full
   expect tab.browser_messages().size == if is_full { 1 } else { 0 }
@@ -132,7 +62,7 @@ test "the sample asks nothing, but doesn't hide that his own change is unsaved" 
   has_own_change = each(false, true)
   tab = open_tab("/")
   tab.set_storage_full(true)
-  if has_own_change { make(tab, :choice) }
+  if has_own_change { make_change(tab, :choice) }
   tab.click("Look around a sample diary")
   write_down(tab, "Tomato soup", "Went well")
   tab.reload()
@@ -176,7 +106,7 @@ test "in the sample, the warning goes by his own plan and not by the sample's" {
   has_own_plan = each(false, true)
   tab = open_tab("/")
   tab.set_storage_full(true)
-  make(tab, if has_own_plan { :plan } else { :choice })
+  make_change(tab, if has_own_plan { :plan } else { :choice })
   tab.click("Today")
   tab.click("Look around a sample diary")
   if not has_own_plan { plan_suppers(tab, 2) }
@@ -204,7 +134,7 @@ test "whatever he changed, a copy restores it or he was told to note it on paper
   change = Change.all[each(0..Change.all.size)]
   tab = open_full_diary()
   tab.set_storage_full(true)
-  make(tab, change)
+  make_change(tab, change)
   told = tab.texts(css(".unsaved"))
   contents = save_copy(tab)
   tab.set_storage_full(false)
