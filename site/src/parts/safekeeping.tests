@@ -1,15 +1,23 @@
 import json
-import test_tabs { css, open_tab, wait }
+import test_tabs { css, in_row, open_tab, wait }
 import time { Date }
 import ../rules/dish { Dish }
+import ../rules/examples { made }
 import ../rules/recipe { Recipe }
 import ../rules/supper { Supper }
 import ../screens/visits {
-  cooked, diary_text, lumpy, open_diary, open_stored, reload_and_add_card, reload_and_bring_in,
-  reload_and_write_down, save_copy, saved,
+  bring_in, cooked, diary_text, lumpy, open_diary, open_stored, open_usual_diary,
+  reload_and_add_card, reload_and_bring_in, reload_and_write_down, save_copy, saved,
 }
 
 with test_tabs
+
+test "a copy is named for its day, and he's told where to look for it" {
+  tab = open_usual_diary()
+  _ = save_copy(tab)
+  expect tab.downloads().map(it => it.name) == ["dish-diary-2027-03-01.json"]
+  expect tab.texts(css(".report")) == ["Look for the copy in your downloads."]
+}
 
 test "a copy carries the diary to another device, and keeps what's there" {
   old_tab =
@@ -185,4 +193,17 @@ test "the report says what was added, kept and left out, and counts nothing twic
   )
   expect reload_and_bring_in(tab, contents)
     == "Added 1 supper and 0 cards. Kept your own version of 0 suppers and 1 card that the copy has differently. Left out 1 damaged supper."
+}
+
+test "a copy's card with the name of one of his is another dish, with its own notes" {
+  theirs = Recipe { dish: Dish { ..scones.dish, id: "other-scones" } }
+  tab = open_stored("/diary", diary_text([made(1, scones.dish, note: "Hotter")], [scones]))
+  expect bring_in(tab, diary_text([made(2, theirs.dish, note: "More milk")], [theirs]))
+    == "Added 1 supper and 1 card."
+  tab.click("Dishes")
+  expect tab.texts(in_row("Your recipe cards", css("strong"))) == ["Scones", "Scones"]
+  tab.visit("/dishes/scones")
+  expect tab.texts(css("blockquote")) == ["Hotter"]
+  tab.visit("/dishes/other-scones")
+  expect tab.texts(css("blockquote")) == ["More milk"]
 }

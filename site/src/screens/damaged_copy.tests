@@ -5,7 +5,9 @@ import ../rules/dish { Dish }
 import ../rules/examples { march }
 import ../rules/recipe { Recipe }
 import ../rules/supper { Supper }
-import ./visits { cooked, open_stored, reload_and_bring_in, saved }
+import ./visits {
+  bring_in, cooked, diary_text, open_stored, open_usual_diary, reload_and_bring_in, saved,
+}
 
 with test_tabs
 
@@ -69,6 +71,28 @@ test "a copy that's cut short, or lacks either list, is refused" {
   expect reload_and_bring_in(tab, contents) == refusal and tab.stored(:unsent, "diary") is none
 }
 
+test "a copy that has one of its other parts twice is refused" {
+  tab = open_usual_diary()
+  before = saved(tab)
+  contents = `{"suppers": [], "cards": [], "turned_down": ["hash"], "turned_down": ["quiche"]}`
+  expect reload_and_bring_in(tab, contents) == refusal and saved(tab) == before
+}
+
+test "a supper that's both damaged and dated after today is counted once, as damaged" {
+  suppers = [
+    eggs,
+    Supper { ..eggs, id: "", day: march(2) },
+    Supper { ..eggs, id: "tomorrow", day: march(2) },
+    Supper { ..eggs, id: "later", day: march(3) },
+  ]
+  cards = [
+    Recipe { dish: Dish { ..gravy.dish, skills: [:sauce, :sauce] } },
+    Recipe { dish: Dish { ..gravy.dish, id: "new" } },
+  ]
+  expect bring_in(open_tab("/diary"), diary_text(suppers, cards))
+    == "Added 1 supper and 0 cards. Left out 2 damaged cards. Left out 1 damaged supper. Left out 2 suppers dated after today, which is March 1, 2027 by this device's clock."
+}
+
 test "a saved diary with one damaged supper is still kept whole, and warned of" {
   text = damaged_copy("2027-02-21", "2027-01-32")
   tab = open_stored("/diary", text)
@@ -87,6 +111,20 @@ test "a missed card that was damaged is named only once a mended copy brings it"
   expect reload_and_bring_in(tab, mended)
     == "Added 0 suppers and 1 card. The dish you miss is now Ruth's gravy."
   expect saved(tab).cards == [gravy]
+}
+
+test "while a missed card is awaited, another copy's dish to miss isn't taken" {
+  unfit = Recipe { dish: Dish { ..gravy.dish, skills: [] } }
+  tab = open_tab("/diary")
+  expect bring_in(tab, json.merged(diary_text([], [unfit]), `{"missed_id": "gravy"}`))
+    == "Added 0 suppers and 0 cards. Left out 1 damaged card."
+  expect bring_in(tab, `{"suppers": [], "cards": [], "missed_id": "beef-stew"}`)
+    == "Added 0 suppers and 0 cards."
+  tab.click("Path")
+  expect tab.is_visible("Is there a dish you miss?")
+  tab.click("Diary")
+  expect bring_in(tab, diary_text([], [gravy]))
+    == "Added 0 suppers and 1 card. The dish you miss is now Ruth's gravy."
 }
 
 // This has something in each part of a diary.

@@ -1,6 +1,6 @@
 import test_tabs { css, open_tab }
 import ../rules/supper { Supper }
-import ./visits { cooked, lumpy, open_diary, saved }
+import ./visits { cooked, lumpy, open_diary, open_usual_diary, remove_first_supper, saved }
 
 with test_tabs
 
@@ -62,4 +62,14 @@ test "a form that was left open doesn't put back the note that he has since repl
   left_open.click("So-so")
   left_open.click("Save in the diary")
   expect saved(tab).suppers == [cooked(1, "omelet", outcome: :so_so, note: "Less salt")]
+}
+
+test "a form that's open goes when another tab removes its supper" {
+  typing = open_usual_diary()
+  typing.click("Diary")
+  typing.click("Change Boiled eggs and toast on Feb 20, 2027")
+  typing.type("A note for next time", "Try eight")
+  remove_first_supper(open_tab("/"))
+  expect typing.is_visible("That page isn't in the diary")
+  expect saved(typing).suppers == [cooked(21, "fried-egg")]
 }

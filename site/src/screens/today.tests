@@ -1,5 +1,6 @@
-import test_tabs { css, open_tab }
+import test_tabs { css, open_tab, role }
 import ../rules/supper { Supper }
+import ./dish_names { eggs, salad, spaghetti }
 import ./visits { cooked, open_diary, reload_and_write_down }
 
 with test_tabs
@@ -11,6 +12,42 @@ test "the first visit suggests three dishes, with one skill each" {
   expect tab.texts(css(".lesson strong, .other p"))
     == ["One new skill: boiling.", "One new skill: boiling.", "One new skill: chopping."]
   expect tab.attribute(css(".best .dish-picture"), "data-picture") == "boiled_eggs"
+}
+
+// This is README.md's example.
+test "from the first suggestion, through writing it down, to tomorrow's" {
+  tab = open_tab("/")
+  expect tab.texts(css(".best h2, .reason")) == [eggs, "A good place to start."]
+  tab.click("Write down a supper")
+  tab.click(role(:radio, eggs))
+  tab.click("Went well")
+  tab.type("A note for next time", "Ten minutes is right")
+  tab.click("Save in the diary")
+  expect tab.texts(css(".tonight p, .tonight li")) == [
+    "Today: Boiled eggs and toast. That's a good supper, and you made it.",
+    "Boiling went right for the first time.",
+  ]
+  expect tab.texts(css(".best :is(.eyebrow, h2), .lesson strong"))
+    == ["For tomorrow", salad, "One new skill: chopping."]
+}
+
+test "a note outlasts the five tries that its page lists, and each suggestion says why" {
+  first = cooked(1, "boiled-eggs", note: "Ten minutes is right")
+  later = List.filled_by(5, i => cooked(2 + i, "boiled-eggs"))
+  tab = open_diary("/dishes/boiled-eggs", [first] + later)
+  expect tab.texts(css("blockquote")) == ["Ten minutes is right"]
+  expect tab.texts(css(".recent, time"))
+    == ["When you last made it", "Sat 6", "Fri 5", "Thu 4", "Wed 3", "Tue 2"]
+  tab.click("Today")
+  expect tab.texts(css(".best h2, .reason, .other :is(h3, .muted), blockquote")) == [
+    salad,
+    "This is just one step further.",
+    spaghetti,
+    "A new dish, made with skills you can depend on.",
+    eggs,
+    "You've made this before, and you can depend on every skill in it.",
+    "Ten minutes is right",
+  ]
 }
 
 test "a suggested repeat has his last note beside it" {
@@ -32,9 +69,9 @@ test "a suggested repeat has his last note beside it" {
 }
 
 test "a supper that's already dated next year hides neither tonight's note nor his choice" {
-  eggs = cooked(1, "fried-egg", outcome: :badly, note: "Misdated")
-  next_year = eggs.day.plus_days(365) else panic("there's a next year")
-  tab = open_diary("/", [Supper { ..eggs, day: next_year }], missed_id: "omelet")
+  failed = cooked(1, "fried-egg", outcome: :badly, note: "Misdated")
+  next_year = failed.day.plus_days(365) else panic("there's a next year")
+  tab = open_diary("/", [Supper { ..failed, day: next_year }], missed_id: "omelet")
   reload_and_write_down(tab, "Fried egg on toast", "So-so", note: "Use the lid")
   tab.click("Path")
   expect tab.texts(css(".is-next h2, blockquote")) == ["Fried egg on toast", "Use the lid"]

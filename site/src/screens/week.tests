@@ -113,6 +113,15 @@ test "a dish that's waiting is off Today" {
   expect suggested_with_marks(tab) == marked([sandwich, eggs]) + [spaghetti]
 }
 
+test "with every planned dish waiting, there's nothing to buy, and Today marks none" {
+  tab = open_plan_of(7)
+  for name in [salad, spaghetti, potato, sandwich, eggs] { tab.click("Take off {name}") }
+  remove_first_supper(tab)
+  expect tab.texts(css(".planned :is(h3, .waiting strong)")) == [mash, "Not yet", salmon, "Not yet"]
+  expect tab.is_visible("There's nothing to buy until a planned dish is within reach.")
+  expect suggested_with_marks(tab) == [eggs, spaghetti, sandwich]
+}
+
 test "the dish that he has chosen is the first to be planned" {
   tab = open_usual_diary()
   tab.click("Make this instead: {potato}")
