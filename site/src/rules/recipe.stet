@@ -49,3 +49,9 @@ pub data Recipe is Json {
 pub fn find_recipe(recipes: [Recipe], dish_id: Str) -> Recipe? {
   recipes.first_where(recipe => recipe.dish.id == dish_id)
 }
+
+pub spec fn has_each_card_once(cards: [Recipe]) -> Bool {
+  every later in 0..cards.size {
+    every earlier in 0..later { cards[earlier].dish.id != cards[later].dish.id }
+  }
+}

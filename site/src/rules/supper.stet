@@ -53,3 +53,9 @@ pub fn Supper.is_setback_at(self, skill: Skill) -> Bool {
     :badly => @trouble is none or @trouble == skill
   }
 }
+
+pub spec fn has_each_supper_once(suppers: [Supper]) -> Bool {
+  every later in 0..suppers.size {
+    every earlier in 0..later { suppers[earlier].id != suppers[later].id }
+  }
+}
