@@ -26,7 +26,7 @@ pub type Diary {
   pub readonly suppers: List<Supper>,
   pub readonly cards: List<Recipe>,
   pub readonly missed_id: Text? = none,
-  pub choice: Choice? = none,
+  pub readonly choice: Choice? = none,
   pub readonly behind: List<Behind> = [],
   pub readonly plan: List<Planned> = [],
   // The needs that his ticks cover.
@@ -81,6 +81,8 @@ pub type Diary {
   claim every method {
     if not is_among(old @missed_id, old @turned_down) { not is_among(@missed_id, @turned_down) }
   }
+  // Only he can choose a dish. Any other change keeps his choice or ends it.
+  claim every method except [choose] { @choice == old @choice or @choice is none }
   // Nothing puts a dish on the plan while it's turned down.
   claim every method {
     every it in @plan { (old @plan).has(it) or not @turned_down.has(it.dish_id) }

@@ -32,7 +32,7 @@ test "removing a card keeps its suppers, and ends the path to it" {
 
 test "a choice outlasts a supper that's written late, but not the next one" {
   var diary = Diary()
-  diary.choice = Choice { dish_id: "stew", day: february(5) }
+  diary.choose("stew", february(5))
   diary.write(made(4, soup), february(5))
   expect diary.chosen_id(february(5)) == "stew"
   diary.write(made(5, soup), february(5))
@@ -214,7 +214,7 @@ test "an old diary has nothing turned down" {
 
 test "turning a dish down ends his choice of it, and of no other" {
   var diary = Diary()
-  diary.choice = Choice { dish_id: "stew", day: february(5) }
+  diary.choose("stew", february(5))
   diary.turn_down("soup")
   expect diary.chosen_id(february(5)) == "stew"
   diary.turn_down("stew")
@@ -231,7 +231,7 @@ test "a tab that's behind can't turn a dish down twice, or turn down the one tha
 
 test "a copy that turns down his choice ends it, and can't have him miss one that he turned down" {
   var diary = Diary { suppers: [], cards: [], turned_down: ["stew", "hash"] }
-  diary.choice = Choice { dish_id: "soup", day: february(5) }
+  diary.choose("soup", february(5))
   other = Diary { suppers: [], cards: [], missed_id: "stew", turned_down: ["soup", "hash", "soup"] }
   diary.bring_in(other, february(5))
   expect diary == Diary { suppers: [], cards: [], turned_down: ["stew", "hash", "soup"] }

@@ -1,6 +1,6 @@
 import json
 import test_tabs { css, open_tab }
-import ../rules/diary { Choice, Diary }
+import ../rules/diary { Diary }
 import ../rules/dish { Dish }
 import ../rules/examples { march }
 import ../rules/recipe { Recipe }
@@ -134,7 +134,7 @@ fn full_copy() -> Diary {
   diary.tick(diary.needs_to_buy()[..1])
   diary.miss("quiche")
   for id in ["omelet", "beef-stew"] { diary.turn_down(id) }
-  diary.choice = Choice { dish_id: "hash", day: march(1) }
+  diary.choose("hash", march(1))
   diary
 }
 

@@ -5,7 +5,7 @@ import json
 import storage
 import ../book/sample
 import ../rules/correction
-import ../rules/diary { Choice, Diary }
+import ../rules/diary { Diary }
 import ../rules/history
 import ../rules/path { Stop }
 import ../rules/place
@@ -131,8 +131,8 @@ fn change<R: Owned, E>(make_change: pure fn(edit Diary) -> R fails E) -> R {
 fn put_in_place(edit saved: Diary, take changed: Diary) { saved = changed }
 
 pub fn choose(dish_id: Str) {
-  choice = Choice { dish_id, day: @next_day }
-  change(it => it.choice = choice)
+  day = @next_day
+  change(it => it.choose(dish_id, day))
 }
 
 // `opened` is what the form began with, if this is a correction. Fails if the day hasn't come.

@@ -38,6 +38,12 @@ pub fn Diary.offer_again(edit self, dish_id: Str) {
   @turned_down.retain(id => id != dish_id)
 }
 
+pub fn Diary.choose(edit self, dish_id: Str, day: Date) {
+  claim identical(self, Diary { ..old self, choice: Choice { dish_id, day } })
+
+  @choice = Choice { dish_id, day }
+}
+
 // A choice stands until he cooks on its day or later, since he may have shopped for it. If he makes
 // that dish sooner, `write` clears it.
 pub fn Diary.chosen_id(self, today: Date) -> Text? {
