@@ -27,6 +27,22 @@ pub fn overtaken_by(written: Supper, earlier: [Supper], today: Date) -> List<Beh
     .map(it => Behind { id: it.id, ahead_id: written.id, cause: :misdated })
 }
 
+// What a copy knows of the order of the notes that it has `added`. It doesn't reorder `his` among
+// themselves, or hold back one whose day or note he has corrected.
+pub fn order_from_copy(
+  copied_order: [Behind],
+  copied_suppers: [Supper],
+  his: [Supper],
+  added: [Supper],
+) -> List<Behind> {
+  added_ids = Set.of(added.map(it => it.id))
+  as_copied = Set.of(copied_suppers.map(it => (it.id, it.day, it.note)))
+  unchanged_ids = Set.of(his.filter(it => as_copied.has((it.id, it.day, it.note))).map(it => it.id))
+  copied_order.filter(
+    it => added_ids.has(it.id) or (unchanged_ids.has(it.id) and added_ids.has(it.ahead_id))
+  )
+}
+
 // The notes that are `added` from a copy go behind `his` from the same day.
 pub fn ties_between(added: [Supper], his: [Supper]) -> List<Behind> {
   claim every supper in added {

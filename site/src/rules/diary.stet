@@ -4,7 +4,7 @@ import json { Json }
 import time { Date }
 import ../book/book
 import ./address { fits_in_address }
-import ./behind { Behind, overtaken_by, ties_between }
+import ./behind { Behind, order_from_copy, overtaken_by, ties_between }
 import ./card { can_be_card, has_its_own_page, is_in_book }
 import ./copy_file { CopyFile, entries_of, readable }
 import ./history

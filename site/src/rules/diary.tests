@@ -70,7 +70,7 @@ test "a copy adds what's missing, once and in its order, and changes nothing of 
     choice: Choice { dish_id: "scones", day: february(4) },
   }
 
-  diary.bring_in(other, february(4))
+  _ = diary.bring_in(other, february(4))
   expect diary == Diary {
     suppers: [his, first, second],
     cards: [Recipe { dish: soup }, scones],
@@ -104,11 +104,11 @@ test "a copy's last note takes over exactly when it's from a later day, and copi
   (his, theirs) = (last_on_soup(diary), last_on_soup(other))
   is_later = his is none or (his is some(a) and theirs is some(b) and b.day > a.day)
   expected = if is_later { theirs } else { his }
-  diary.bring_in(other, february(9))
+  _ = diary.bring_in(other, february(9))
   expect last_on_soup(diary) == expected
 
   var fresh = Diary()
-  fresh.bring_in(diary, february(9))
+  _ = fresh.bring_in(diary, february(9))
   expect last_on_soup(fresh) == expected
 }
 
@@ -155,15 +155,15 @@ test "a note that he adds to tonight's supper afterward stays ahead too" {
 test "a misdated note stays behind, whichever of the two a copy brings" {
   both = written_in_order([misdated, tonight])
   var diary = written_in_order([each(misdated, tonight)])
-  diary.bring_in(both, february(2))
-  diary.bring_in(both, february(5))
+  _ = diary.bring_in(both, february(2))
+  _ = diary.bring_in(both, february(5))
   expect diary.suppers.size == 2 and last_on_soup(diary) == tonight
 }
 
 test "a misdated supper that he removed comes back behind, even from an older copy" {
   var diary = written_in_order([misdated, tonight])
   diary.remove_supper(misdated.id)
-  diary.bring_in(written_in_order([misdated]), february(5))
+  _ = diary.bring_in(written_in_order([misdated]), february(5))
   expect diary.suppers.size == 2 and last_on_soup(diary) == tonight
 }
 
@@ -172,7 +172,7 @@ test "a copy doesn't put back behind a misdated note that he has corrected" {
   corrected = Supper { ..misdated, note: "Corrected" }
   var diary = each(copy both, written_in_order([misdated]))
   diary.write(corrected, february(5))
-  diary.bring_in(both, february(5))
+  _ = diary.bring_in(both, february(5))
   expect last_on_soup(diary) == corrected
 }
 
@@ -180,8 +180,8 @@ test "each device keeps its own note as the last, however often they swap copies
   theirs = Supper { ..tonight, id: "theirs", note: "Theirs" }
   var here = written_in_order([tonight]), there = written_in_order([theirs])
   for _ in 0..2 {
-    here.bring_in(there, february(1))
-    there.bring_in(here, february(1))
+    _ = here.bring_in(there, february(1))
+    _ = there.bring_in(here, february(1))
   }
 
   expect last_on_soup(here) == tonight and last_on_soup(there) == theirs
@@ -191,7 +191,7 @@ test "a copy's note stays behind his only while they share a day, and he hasn't 
   his = made(4, soup, note: "His")
   theirs = Supper { ..his, id: "theirs", note: "Theirs" }
   var diary = written_in_order([his])
-  diary.bring_in(written_in_order([theirs]), february(4))
+  _ = diary.bring_in(written_in_order([theirs]), february(4))
   expect last_on_soup(diary) == his
   corrected = each(Supper { ..his, day: february(3) }, Supper { ..theirs, note: "Reworded" })
   diary.write(corrected, february(4))
@@ -204,7 +204,7 @@ test "a hand-edited copy can't hide every note by putting each behind the other"
   ids: List<Text> = [tonight.id, other.id]
   circle = ids.flat_map(id => ids.map(ahead_id => Behind { id, ahead_id, cause }))
   var diary = Diary()
-  diary.bring_in(Diary { suppers: [tonight, other], cards: [], behind: circle }, february(2))
+  _ = diary.bring_in(Diary { suppers: [tonight, other], cards: [], behind: circle }, february(2))
   expect last_on_soup(diary) is not none
 }
 
@@ -233,7 +233,7 @@ test "a copy that turns down his choice ends it, and can't have him miss one tha
   var diary = Diary { suppers: [], cards: [], turned_down: ["stew", "hash"] }
   diary.choose("soup", february(5))
   other = Diary { suppers: [], cards: [], missed_id: "stew", turned_down: ["soup", "hash", "soup"] }
-  diary.bring_in(other, february(5))
+  _ = diary.bring_in(other, february(5))
   expect diary == Diary { suppers: [], cards: [], turned_down: ["stew", "hash", "soup"] }
 }
 
@@ -243,13 +243,13 @@ test "a card that he removes is still turned down if an older copy brings it bac
   older = copy diary
   diary.turn_down("soup")
   diary.remove_card("soup")
-  diary.bring_in(older, february(5))
+  _ = diary.bring_in(older, february(5))
   expect diary.cards.size == 1 and diary.turned_down == ["soup"]
 }
 
 test "reading a sound copy an entry at a time loses nothing that would come in" (other: Diary) {
   var from_file = Diary(), expected = Diary()
-  from_file.bring_in(Diary.from_copy(json.decode<CopyFile>(json.encode(other))), february(9))
-  expected.bring_in(other, february(9))
+  _ = from_file.bring_in(Diary.from_copy(json.decode<CopyFile>(json.encode(other))), february(9))
+  _ = expected.bring_in(other, february(9))
   expect from_file == expected
 }

@@ -54,7 +54,7 @@ test "neither a correction nor a copy's supper takes a dish off" {
   var diary = diary_with_plan(4), other = diary_with_plan(7)
   diary.write(Supper { ..made(1, eggs), day: february(11) }, february(12))
   other.write(made(12, eggs), february(12))
-  diary.bring_in(other, february(12))
+  _ = diary.bring_in(other, february(12))
   expect diary.suppers.size == 2 and diary.plan == diary_with_plan(4).plan
 }
 

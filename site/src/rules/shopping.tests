@@ -144,7 +144,7 @@ fn take_step(edit diary: Diary, edit model: Model, step: Step, number: Int, seed
       other.write(cooked, today)
       other.plan_suppers(7, usual_dishes, today)
       for row in list_for(other).flat_map(it => it.rows) { other.tick(row.needs) }
-      diary.bring_in(other, today)
+      _ = diary.bring_in(other, today)
       model.suppers.push(cooked)
     }
     :not_for_me => if model.turned_down.add(dish.id) {

@@ -161,7 +161,7 @@ pub fn bring_in(other: Diary) -> Diary {
   today = calendar.today
   change(it => {
     before = copy it
-    it.bring_in(other, today)
+    _ = it.bring_in(other, today)
     before
   })
 }

@@ -1,6 +1,9 @@
 // What a copy adds to the diary.
 part of diary
 
+// How many of a copy's entries `bring_in` refused. An early supper is dated after today.
+pub data LeftOut { unfit_cards: Int = 0, unfit_suppers: Int = 0, early_suppers: Int = 0 }
+
 // All that can be read of a copy, to give to `bring_in`.
 pub fn Diary.from_copy(file: CopyFile) -> Diary {
   // It has each supper and card that can be read, whatever else is damaged, and no others.
@@ -34,7 +37,7 @@ spec fn is_wanted(supper: Supper, written: [Supper], today: Date) -> Bool {
 // Adds the suppers and cards that only `other` has. Where both have one, this diary's is kept.
 // It leaves out unfit cards, and suppers that are dated after today or couldn't be opened. What
 // `other` has turned down is turned down here too.
-pub fn Diary.bring_in(edit self, other: Diary, today: Date) {
+pub fn Diary.bring_in(edit self, other: Diary, today: Date) -> LeftOut {
   claim @suppers.starts_with(old @suppers) and @cards.starts_with(old @cards)
 
   // Nothing that's sound is missing afterward.
@@ -85,47 +88,62 @@ pub fn Diary.bring_in(edit self, other: Diary, today: Date) {
     @choice == old @choice
   }
 
+  var left_out = LeftOut {}
   his_count = @suppers.size
+  @add_missing_suppers(other.suppers, today, edit left_out)
+  @order_added_notes(other, his_count)
+  @add_missing_cards(other.cards, edit left_out)
+  @adopt_missed(other.missed_id)
+  for id in other.turned_down { @turn_down(id) }
+  left_out
+}
+
+fn Diary.add_missing_suppers(edit self, copied: [Supper], today: Date, edit left_out: LeftOut) {
   var ids = Set.of(@suppers.map(supper => supper.id))
-  for at, supper in other.suppers {
+  for at, supper in copied {
     invariant every id: Text {
       ids.has(id) == any kept in @suppers { kept.id == id }
     }
 
-    invariant every seen in other.suppers[..at] { not is_sound(seen, today) or ids.has(seen.id) }
-    invariant if has_each_supper_once(other.suppers) {
-      @suppers
-        == old @suppers + other.suppers[..at].filter(it => is_wanted(it, old @suppers, today))
+    invariant every seen in copied[..at] { not is_sound(seen, today) or ids.has(seen.id) }
+    invariant if has_each_supper_once(copied) {
+      @suppers == old @suppers + copied[..at].filter(it => is_wanted(it, old @suppers, today))
     }
 
-    if supper.day > today or not fits_in_address(supper.id) { continue }
-    if ids.add(supper.id) { @suppers.push(supper) }
+    if not fits_in_address(supper.id) {
+      left_out.unfit_suppers += 1
+    } else if supper.day > today {
+      left_out.early_suppers += 1
+    } else if ids.add(supper.id) {
+      @suppers.push(supper)
+    }
   }
-
-  (his, added) = (@suppers[..his_count], @suppers[his_count..])
-  @behind.append(other.order_to_keep(his, added))
-  @behind.append(ties_between(added, his))
-  proof history.his_own_notes_win_ties(@suppers, @behind, his_count)
-
-  for card in other.cards {
-    if not can_be_card(card.dish) { continue }
-    if not @cards.any(it => it.dish.id == card.dish.id) { @cards.push(card) }
-  }
-
-  if @missed_id is none and other.missed_id is some(id) and not @turned_down.has(id) {
-    @missed_id = id
-  }
-
-  for id in other.turned_down { @turn_down(id) }
 }
 
-// What a copy knows of the order of the notes that it has `added`. It doesn't reorder `his` among
-// themselves, or hold back one whose day or note he has corrected.
-fn Diary.order_to_keep(self, his: [Supper], added: [Supper]) -> List<Behind> {
-  added_ids = Set.of(added.map(it => it.id))
-  as_copied = Set.of(@suppers.map(it => (it.id, it.day, it.note)))
-  unchanged_ids = Set.of(his.filter(it => as_copied.has((it.id, it.day, it.note))).map(it => it.id))
-  @behind.filter(
-    it => added_ids.has(it.id) or (unchanged_ids.has(it.id) and added_ids.has(it.ahead_id))
-  )
+// The first `his_count` suppers are his own, and the rest have just come from `other`.
+fn Diary.order_added_notes(edit self, other: Diary, his_count: Size) {
+  require his_count <= @suppers.size
+
+  (his, added) = (@suppers[..his_count], @suppers[his_count..])
+  @behind.append(order_from_copy(other.behind, other.suppers, his, added))
+  @behind.append(ties_between(added, his))
+  proof history.his_own_notes_win_ties(@suppers, @behind, his_count)
+}
+
+fn Diary.add_missing_cards(edit self, copied: [Recipe], edit left_out: LeftOut) {
+  for at, card in copied {
+    invariant every seen in copied[..at] {
+      not can_be_card(seen.dish) or any kept in @cards { kept.dish.id == seen.dish.id }
+    }
+
+    if not can_be_card(card.dish) {
+      left_out.unfit_cards += 1
+    } else if not @cards.any(it => it.dish.id == card.dish.id) {
+      @cards.push(card)
+    }
+  }
+}
+
+fn Diary.adopt_missed(edit self, copied_id: Text?) {
+  if @missed_id is none and copied_id is some(id) and not @turned_down.has(id) { @missed_id = id }
 }
