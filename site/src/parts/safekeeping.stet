@@ -3,12 +3,7 @@ import browser
 import json
 import locale
 import uploads
-import ../rules/address { fits_in_address }
-import ../rules/card { can_be_card }
-import ../rules/copy_file { CopyFile }
-import ../rules/diary { Diary }
-import ../rules/differences
-import ../rules/recipe { find_recipe }
+import ../rules/copying { Report, Tally, read_copy }
 import ../state/calendar
 import ../state/kitchen
 
@@ -35,15 +30,8 @@ pub view Safekeeping() {
     queue if running
 
     text = await Files.read_text(file)
-    if text is some(contents) and json.try_decode<CopyFile>(contents) is some(copied) {
-      other = Diary.from_copy(copied)
-      before = kitchen.bring_in(other)
-      tell(
-        added_to(before)
-          + kept_from(before, other)
-          + left_out_of(copied, other)
-          + dishes_since(before)
-      )
+    if text is some(contents) and read_copy(contents) is some(copied) {
+      tell(describe(kitchen.bring_in(copied)))
     } else {
       tell("That file isn't a copy of a diary, so nothing was changed.")
     }
@@ -72,55 +60,36 @@ pub view Safekeeping() {
   </aside>
 }
 
-fn added_to(before: Diary) -> Text {
-  suppers = (kitchen.suppers.size - before.suppers.size).with_noun("supper", "suppers")
-  cards = (kitchen.current.cards.size - before.cards.size).with_noun("card", "cards")
-  "Added {suppers} and {cards}."
+fn describe(report: Report) -> Text {
+  var sentences: List<Text> = ["Added {in_words(report.added)}."]
+  if report.kept.suppers > 0 or report.kept.cards > 0 {
+    kept = in_words(report.kept)
+    sentences.push("Kept your own version of {kept} that the copy has differently.")
+  }
+
+  if report.damaged.cards > 0 {
+    sentences.push("Left out {report.damaged.cards.with_noun("damaged card", "damaged cards")}.")
+  }
+
+  if report.damaged.suppers > 0 {
+    damaged = report.damaged.suppers.with_noun("damaged supper", "damaged suppers")
+    sentences.push("Left out {damaged}.")
+  }
+
+  if report.early_suppers > 0 {
+    early = report.early_suppers.with_noun("supper", "suppers")
+    today = locale.date(calendar.today, :long)
+    sentences.push("Left out {early} dated after today, which is {today} by this device's clock.")
+  }
+
+  if report.newly_missed is some(dish) { sentences.push("The dish you miss is now {dish.name}.") }
+  if report.newly_turned_down > 0 {
+    sentences.push("Turned down {report.newly_turned_down.with_noun("dish", "dishes")}.")
+  }
+
+  sentences.join(" ")
 }
 
-fn kept_from(before: Diary, other: Diary) -> Text {
-  suppers = differences.count_suppers(before, other)
-  cards = differences.count_cards(before, other)
-  if suppers == 0 and cards == 0 { return "" }
-  counts = "{suppers.with_noun("supper", "suppers")} and {cards.with_noun("card", "cards")}"
-  " Kept your own version of {counts} that the copy has differently."
-}
-
-// `other` is what could be read of the file.
-fn left_out_of(file: CopyFile, other: Diary) -> Text {
-  var words = ""
-  unfit = file.cards.size - other.cards.count(it => can_be_card(it.dish))
-  if unfit > 0 {
-    words.add(" Left out {unfit.with_noun("damaged card", "damaged cards")}.")
-  }
-
-  damaged = file.suppers.size - other.suppers.count(it => fits_in_address(it.id))
-  if damaged > 0 {
-    words.add(" Left out {damaged.with_noun("damaged supper", "damaged suppers")}.")
-  }
-
-  early = other.suppers.count(it => fits_in_address(it.id) and it.day > calendar.today)
-  if early > 0 {
-    words.add(" Left out {early.with_noun("supper", "suppers")} dated after today,")
-    words.add(" which is {locale.date(calendar.today, :long)} by this device's clock.")
-  }
-
-  words
-}
-
-// A copy may miss or turn down a card that isn't here, so this goes by the dishes that are listed.
-fn dishes_since(before: Diary) -> Text {
-  var words = ""
-  had_goal = before.missed_id is some(id) and find_recipe(before.recipes(), id) is not none
-  if not had_goal and kitchen.goal is some(goal) {
-    words.add(" The dish you miss is now {goal.name}.")
-  }
-
-  count =
-    kitchen.dishes.count(it => kitchen.is_turned_down(it.id) and not before.turned_down.has(it.id))
-  if count > 0 {
-    words.add(" Turned down {count.with_noun("dish", "dishes")}.")
-  }
-
-  words
+fn in_words(tally: Tally) -> Text {
+  "{tally.suppers.with_noun("supper", "suppers")} and {tally.cards.with_noun("card", "cards")}"
 }

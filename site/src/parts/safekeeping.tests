@@ -1,6 +1,7 @@
 import json
 import test_tabs { css, in_row, open_tab, wait }
 import time { Date }
+import ../rules/diary { Diary }
 import ../rules/dish { Dish }
 import ../rules/examples { made }
 import ../rules/recipe { Recipe }

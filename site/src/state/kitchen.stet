@@ -4,6 +4,7 @@ import browser
 import json
 import storage
 import ../book/sample
+import ../rules/copying { ReadCopy, Report }
 import ../rules/correction
 import ../rules/diary { Diary }
 import ../rules/history
@@ -156,14 +157,10 @@ pub fn save_card(opened: Recipe, edited: Recipe) {
 
 pub fn remove_card(id: Str) { change(it => it.remove_card(id)) }
 
-// Returns the diary that the copy went into, which may be newer than the one that this tab had.
-pub fn bring_in(other: Diary) -> Diary {
+// The report is of the diary that the copy went into, which may be newer than this tab had.
+pub fn bring_in(copied: ReadCopy) -> Report {
   today = calendar.today
-  change(it => {
-    before = copy it
-    _ = it.bring_in(other, today)
-    before
-  })
+  change(it => copying.bring_in(edit it, copied, today))
 }
 
 pub fn plan_suppers(count: SupperCount) {
