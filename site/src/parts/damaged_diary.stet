@@ -2,19 +2,19 @@
 import browser
 import widgets/dialog
 import ../state/calendar
-import ../state/kitchen
+import ../state/damage
 
 pub view DamagedDiary() {
-  text = kitchen.damaged.last() else return
+  text = damage.diaries.last() else return
 
   <div class="alert danger stack" role="alert">
     <p>
       "A diary that was saved here couldn't be read. If you have a copy, go to Diary and bring it "
       "in. Someone may be able to mend the damaged one, so save that too."
     </p>
-    if kitchen.damaged.size > 1 {
+    if damage.diaries.size > 1 {
       <p>
-        "There are {kitchen.damaged.size} damaged diaries here. These buttons are for the latest, "
+        "There are {damage.diaries.size} damaged diaries here. These buttons are for the latest, "
         "and once that's forgotten they'll be for the one before."
       </p>
     }
@@ -37,5 +37,5 @@ action ask_to_forget(text: Text) {
     decline: "Keep it",
     is_destructive: true,
   )
-  if is_sure { kitchen.forget_damaged(text) }
+  if is_sure { damage.forget(text) }
 }

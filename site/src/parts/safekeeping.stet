@@ -5,6 +5,7 @@ import locale
 import uploads
 import ../rules/copying { Report, Tally, read_copy }
 import ../state/calendar
+import ../state/damage
 import ../state/kitchen
 
 pub view Safekeeping() {
@@ -45,7 +46,7 @@ pub view Safekeeping() {
     </p>
     <div class="row">
       // He would take an empty copy for a copy of the damaged diary.
-      if kitchen.damaged.is_empty() or not @is_empty {
+      if damage.diaries.is_empty() or not @is_empty {
         <button on.click={save_copy()}>"Save a copy"</button>
       }
       <uploads.FileButton

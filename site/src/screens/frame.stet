@@ -5,6 +5,7 @@ import widgets/dialog
 import widgets/toasts
 import ../parts/damaged_diary { DamagedDiary }
 import ../state/kitchen
+import ../state/store
 
 pub view Frame(children: view()) {
   <div class="shell">
@@ -41,11 +42,11 @@ pub view Frame(children: view()) {
 }
 
 view Warnings() {
-  if kitchen.has_save_failed {
+  if store.has_save_failed {
     <p class="alert danger unsaved" role="alert">
       "This browser couldn't save your last change. Before you close the page, go to Diary and "
       "save a copy. A copy restores only new suppers and cards, so note any other change on paper."
-      if kitchen.has_own_plan {
+      if store.has_own_plan {
         " A copy doesn't keep your plan, so print the shopping list too."
       }
     </p>

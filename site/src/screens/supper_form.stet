@@ -11,6 +11,7 @@ import ../rules/skill { Skill }
 import ../rules/supper { Outcome, Supper }
 import ../state/calendar
 import ../state/kitchen
+import ../state/store
 import ./frame { Frame, NotFound }
 
 view NewSupper(made: Text = "") at "/supper" in Frame {
@@ -104,7 +105,7 @@ view SupperForm(
     @has_tried_saving = true
     if @problem is not none { Window.scroll_into_view("problem") }
     kitchen.write(@opened, entry() else return) catch _ { return }
-    if not kitchen.has_save_failed { toasts.show("It's in the diary.", kind: :success) }
+    if not store.has_save_failed { toasts.show("It's in the diary.", kind: :success) }
     router.replace(back)
   }
 

@@ -1,8 +1,5 @@
-// The diary as it's saved in the browser, and all that follows from it. The screens read it here,
-// and can change it only by these functions.
-import browser
-import json
-import storage
+// The diary that's open, which is his own or the sample, and all that follows from it. The screens
+// read it here, and can change it only by these functions.
 import ../book/sample
 import ../rules/copying { ReadCopy, Report }
 import ../rules/correction
@@ -18,30 +15,14 @@ import ../rules/shopping { Row }
 import ../rules/suggest
 import ../rules/supper { Supper }
 import ./calendar
-
-const diary_key = "diary"
-
-// Before the slot saves over text that it can't read, it copies that text here. If this is taken,
-// it goes on to "diary.unread.2", and so on.
-const set_aside_key = "diary.unread"
-
-// This area outlasts a crash of the browser.
-live store = storage.slot(diary_key, Diary(), area: :unsent, shows_notice: false)
-live other_tabs = storage.watch(diary_key, on.outside_change: look_for_damage())
-
-// The saved diaries that couldn't be read, oldest first. Each stays until he says to forget it.
-pub var damaged = find_damaged()
+import ./damage
+import ./store
 
 // While the sample is open it stands in for his diary, and nothing is saved.
 var sample_diary: Diary? = none
 
-pub live has_save_failed = @store.has_failed
-
-// This goes by his own diary even while the sample is open, as `has_save_failed` does.
-pub live has_own_plan = not @store.value.plan.is_empty()
-
 pub live is_sample = @sample_diary is not none
-pub live current = @sample_diary else @store.value
+pub live current = @sample_diary else store.own_diary
 pub live suppers = @current.suppers
 pub live shown = progress.shown_skills(@suppers)
 pub live cards = @current.listed_cards()
@@ -81,12 +62,6 @@ pub live suggestions = suggest.suggest(
 pub live places = place.places(@current, calendar.today)
 pub live shopping_list = shopping.list_for(@current)
 
-// `router.ask_before_leaving` would also ask at each move between screens, which loses nothing.
-task keep_unsaved_changes {
-  run while @has_save_failed
-  window.on_beforeunload(event => event.prevent_default())
-}
-
 fn heading() -> Heading? {
   Heading { goal_id: (try @goal).id, next_id: (try @stops.first()).dish.id }
 }
@@ -115,21 +90,11 @@ fn change<R: Owned, E>(make_change: pure fn(edit Diary) -> R fails E) -> R {
     opened.clear_spent_ticks()
     answer
   } else {
-    answer = @store.change(saved => {
-      var changed = copy saved
-      made = make_change(edit changed)
-      changed.clear_spent_ticks()
-      put_in_place(edit saved, changed)
-      made
-    })
-
-    look_for_damage()
+    answer = store.change(make_change)
+    damage.look_again()
     answer
   }
 }
-
-// Every change to his diary passes through here, so that app.stet can claim what none may lose.
-fn put_in_place(edit saved: Diary, take changed: Diary) { saved = changed }
 
 pub fn choose(dish_id: Str) {
   day = @next_day
@@ -177,34 +142,4 @@ pub fn take_off(dish_id: Str) { change(it => it.take_off(dish_id)) }
 
 pub fn set_ticked(row: Row, is_ticked: Bool) {
   change(it => if is_ticked { it.tick(row.needs) } else { it.untick(row.item) })
-}
-
-fn set_aside_keys() -> List<Text> {
-  keys = Storage.keys(:unsent).filter(key => key.starts_with(set_aside_key))
-  keys.sorted_by(key => (key.size, key))
-}
-
-fn find_damaged() -> List<Text> {
-  set_aside = set_aside_keys().filter_map(key => Storage.get(:unsent, key))
-  text = Storage.get(:unsent, diary_key) else return set_aside
-  if json.try_decode<Diary>(text) is not none { return set_aside }
-  set_aside.filter(it => it != text) + [text]
-}
-
-fn look_for_damage() { @damaged = find_damaged() }
-
-// This goes by the text, since another tab may have moved it while he was being asked.
-pub fn forget_damaged(text: Str) {
-  if Storage.get(:unsent, diary_key) == text {
-    _ = Storage.set(:unsent, diary_key, none)
-
-    // A slot with an unsaved change would take that for another tab's work, and never save again.
-    if @store.has_failed { @store.set(@store.value) }
-  }
-
-  for key in set_aside_keys() {
-    if Storage.get(:unsent, key) == text { _ = Storage.set(:unsent, key, none) }
-  }
-
-  look_for_damage()
 }
