@@ -40,8 +40,7 @@ pub view PlannedDish(place: Place) {
 }
 
 view SwapDialog(planned: Dish, on.close) {
-  live others =
-    kitchen.suggestions.filter(it => not it.is_planned and not kitchen.is_turned_down(it.dish.id))
+  live others = kitchen.suggestions.filter(it => it.can_be_planned())
 
   fn swap_for(dish_id: Str) {
     on.close()

@@ -88,7 +88,7 @@ action choose(dish_id: Text) {
 }
 
 fn explain(suggestion: Suggestion) -> Text {
-  if kitchen.is_turned_down(suggestion.dish.id) and not suggestion.is_planned {
+  if suggestion.is_last_resort() {
     return "You said this one isn't for you, but you've said so of every dish that's within reach."
   }
 

@@ -18,8 +18,15 @@ pub type Suggestion {
   pub readonly new_skill: Skill?,
   pub readonly last_noted: Supper?,
   pub readonly is_planned: Bool,
+  is_turned_down: Bool,
   last_made: Date?,
 }
+
+// It would be passed over, and is suggested only if there's nothing else.
+pub fn Suggestion.is_last_resort(self) -> Bool { @is_turned_down and not @is_planned }
+
+// The plan never falls back on a last resort.
+pub fn Suggestion.can_be_planned(self) -> Bool { not @is_planned and not @is_last_resort() }
 
 // Nothing is known of how hard a dish with no skills is, so he's never taken to be ready for one.
 pub spec fn is_ready_for(dish: Dish, suppers: [Supper]) -> Bool {
@@ -66,22 +73,30 @@ pub fn suggest(
     dishes.has(suggestion.dish) and is_ready_for(suggestion.dish, suppers)
   }
 
-  spec on_offer = dishes.filter(
+  spec not_passed_over = dishes.filter(
     dish => is_ready_for(dish, suppers) and not is_passed_over(dish.id, planned, turned_down)
   )
-  claim every dish in on_offer {
+  claim every dish in not_passed_over {
     any suggestion in result { suggestion.dish == dish }
   }
 
-  claim if on_offer.is_empty() { result.size <= 1 } else { result.size == on_offer.size }
+  claim if not_passed_over.is_empty() {
+    result.size <= 1
+  } else {
+    result.size == not_passed_over.size
+  }
 
-  // A dish that he has turned down gives way to any other.
+  // A dish that he has turned down gives way to any other, and is marked as the last resort.
   claim every suggestion in result {
-    if is_passed_over(suggestion.dish.id, planned, turned_down) { on_offer.is_empty() }
+    if is_passed_over(suggestion.dish.id, planned, turned_down) { not_passed_over.is_empty() }
+  }
+
+  claim every suggestion in result {
+    suggestion.is_last_resort() == is_passed_over(suggestion.dish.id, planned, turned_down)
   }
 
   // The one that he chose comes first.
-  claim if any dish in on_offer { dish.id == chosen } {
+  claim if any dish in not_passed_over { dish.id == chosen } {
     result.first() is some(best) and best.dish.id == chosen
   }
 
@@ -101,57 +116,57 @@ pub fn suggest(
 
   shown = progress.shown_skills(suppers)
   outlook = Outlook(suppers, today, heading)
-  var found = List<Suggestion>()
+  var within_reach = List<Suggestion>()
   for dish in dishes {
     if not dish.can_be_offered(shown) { continue }
     last_time = history.last_time(suppers, dish.id, today)
-    found.push(Suggestion {
+    within_reach.push(Suggestion {
       dish,
       reason: outlook.reason_for(dish, last_time),
       new_skill: dish.new_skills(shown).first(),
       last_noted: history.last_noted(suppers, behind, dish.id, today),
       is_planned: planned.has(dish.id),
+      is_turned_down: turned_down.has(dish.id),
       last_made: last_time?.day,
     })
   }
 
-  prove found.count(it => it.is_planned or not turned_down.has(it.dish.id)) == on_offer.size
-  prove every dish in on_offer {
-    any it in found {
-      it.dish == dish and (it.is_planned or not turned_down.has(it.dish.id))
-    }
+  prove every it in within_reach {
+    it.is_last_resort() == is_passed_over(it.dish.id, planned, turned_down)
+  }
+
+  prove within_reach.count(it => not it.is_last_resort()) == not_passed_over.size
+  prove every dish in not_passed_over {
+    any it in within_reach { it.dish == dish and not it.is_last_resort() }
   }
 
   day = history.next_supper_day(suppers, today)
-  offered = line_up(found, turned_down, outlook, day)
-  prove every it in offered { it.is_planned == planned.has(it.dish.id) }
-  offered.sorted_by(it => place_in_line(it.dish.id, chosen, planned))
+  lined_up = line_up(within_reach, outlook, day)
+  prove every it in lined_up { it.is_planned == planned.has(it.dish.id) }
+  prove every it in lined_up {
+    it.is_last_resort() == is_passed_over(it.dish.id, planned, turned_down)
+  }
+
+  lined_up.sorted_by(it => place_in_line(it.dish.id, chosen, planned))
 }
 
 // A dish that's turned down takes no turn from the others, even while it's planned.
-fn line_up(
-  found: [Suggestion],
-  turned_down: [Text],
-  outlook: Outlook,
-  day: Date,
-) -> List<Suggestion> {
-  spec count = found.count(it => it.is_planned or not turned_down.has(it.dish.id))
-  claim result.size == if count > 0 { count } else { min(found.size, 1) }
+fn line_up(within_reach: [Suggestion], outlook: Outlook, day: Date) -> List<Suggestion> {
+  spec count = within_reach.count(it => not it.is_last_resort())
+  claim result.size == if count > 0 { count } else { min(within_reach.size, 1) }
   claim every it in result {
-    found.has(it) and (it.is_planned or not turned_down.has(it.dish.id) or count == 0)
+    within_reach.has(it) and (not it.is_last_resort() or count == 0)
   }
 
-  claim every it in found {
-    if it.is_planned or not turned_down.has(it.dish.id) { result.has(it) }
+  claim every it in within_reach { it.is_last_resort() or result.has(it) }
+
+  not_turned_down = within_reach.filter(it => not it.is_turned_down)
+  still_planned = within_reach.filter(it => it.is_turned_down and it.is_planned)
+  if not_turned_down.is_empty() and still_planned.is_empty() {
+    return best_first(within_reach, outlook, day).first_items(1)
   }
 
-  wanted = found.filter(it => not turned_down.has(it.dish.id))
-  still_planned = found.filter(it => turned_down.has(it.dish.id) and it.is_planned)
-  if wanted.is_empty() and still_planned.is_empty() {
-    return best_first(found, outlook, day).first_items(1)
-  }
-
-  best_first(wanted, outlook, day) + still_planned
+  best_first(not_turned_down, outlook, day) + still_planned
 }
 
 fn place_in_line(dish_id: Str, chosen: Text?, planned: [Text]) -> Int {
@@ -160,11 +175,12 @@ fn place_in_line(dish_id: Str, chosen: Text?, planned: [Text]) -> Int {
 
 // The reasons take turns, so that the first few suggestions are a real choice. Within one reason,
 // the dish that he has gone longest without comes first, and then the simplest.
-fn best_first(found: [Suggestion], outlook: Outlook, day: Date) -> List<Suggestion> {
-  claim is_permutation(result, found)
+fn best_first(suggestions: [Suggestion], outlook: Outlook, day: Date) -> List<Suggestion> {
+  claim is_permutation(result, suggestions)
 
-  ranked =
-    found.sorted_by(it => (outlook.priority(it.reason), -it.days_without(day), it.dish.skills.size))
+  ranked = suggestions.sorted_by(
+    it => (outlook.priority(it.reason), -it.days_without(day), it.dish.skills.size)
+  )
   ranked.sorted_by(it => {
     rivals = ranked.filter(other => outlook.priority(other.reason) == outlook.priority(it.reason))
     turn = rivals.find(it) else panic("a suggestion is among its own rivals")

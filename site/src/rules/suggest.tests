@@ -9,7 +9,7 @@ const mash = dish_of("mash", [:boiling, :mashing])
 const pie = dish_of("pie", [:boiling, :mashing, :oven])
 const menu: List<Dish> = [pie, mash, eggs, pasta, salad, toast]
 
-fn offered(suggestions: [Suggestion]) -> List<(Text, Reason)> {
+fn with_reasons(suggestions: [Suggestion]) -> List<(Text, Reason)> {
   suggestions.map(suggestion => (suggestion.dish.id, suggestion.reason))
 }
 
@@ -18,7 +18,7 @@ test "a beginner is offered only dishes with one skill" {
 }
 
 test "a new skill comes first, the reasons take turns, and last night's dish comes last" {
-  expect offered(suggest(menu, [made(1, eggs)], february(2))) == [
+  expect with_reasons(suggest(menu, [made(1, eggs)], february(2))) == [
     ("salad", :new_skill), ("pasta", :firm_up(:boiling)), ("toast", :new_skill),
     ("mash", :new_skill), ("eggs", :firm_up(:boiling)),
   ]
@@ -26,7 +26,7 @@ test "a new skill comes first, the reasons take turns, and last night's dish com
 
 test "the next dish on the path comes before other new skills" {
   heading = Heading { goal_id: "pie", next_id: "mash" }
-  expect offered(suggest(menu, [made(1, eggs)], february(2), heading: heading))[0]
+  expect with_reasons(suggest(menu, [made(1, eggs)], february(2), heading: heading))[0]
     == ("mash", :on_the_path)
 }
 
@@ -45,24 +45,24 @@ test "once tonight's supper is written, a dish's rest is counted up to tomorrow"
 
 test "a bad night is followed by something that has gone well" {
   suppers = [made(1, eggs), made(5, mash, outcome: :badly)]
-  expect offered(suggest(menu, suppers, february(6)))[0] == ("eggs", :comfort)
+  expect with_reasons(suggest(menu, suppers, february(6)))[0] == ("eggs", :comfort)
 }
 
 test "a skill that has gone wrong twice running is practiced" {
   suppers = [made(1, eggs), made(2, eggs, outcome: :badly), made(3, eggs, outcome: :badly)]
-  expect offered(suggest(menu, suppers, february(4)))[0] == ("pasta", :practice(:boiling))
+  expect with_reasons(suggest(menu, suppers, february(4)))[0] == ("pasta", :practice(:boiling))
 }
 
 test "with three skills in the air, a new one is followed by a breather" {
   var suppers = [made(1, eggs), made(2, salad), made(3, toast)].list()
-  expect offered(suggest(menu, suppers, february(4)))[0] == ("pasta", :firm_up(:boiling))
+  expect with_reasons(suggest(menu, suppers, february(4)))[0] == ("pasta", :firm_up(:boiling))
   suppers.push(made(4, pasta))
-  expect offered(suggest(menu, suppers, february(5)))[0] == ("mash", :new_skill)
+  expect with_reasons(suggest(menu, suppers, february(5)))[0] == ("mash", :new_skill)
 }
 
 test "with nothing left to learn, a new dish comes before an old one" {
   suppers = [made(1, eggs), made(2, eggs), made(3, eggs)]
-  expect offered(suggest([eggs, pasta], suppers, february(9)))
+  expect with_reasons(suggest([eggs, pasta], suppers, february(9)))
     == [("pasta", :new_dish), ("eggs", :again)]
 }
 
@@ -126,8 +126,8 @@ test "a supper from after today that shows nothing new leaves the suggestions as
   what = if outcome == :well { pasta } else { menu[at % menu.size] }
   misdated = made(20, what, outcome: outcome)
   heading = Heading { goal_id: "pie", next_id: "mash" }
-  expect offered(suggest(menu, suppers + [misdated], february(10), heading: heading))
-    == offered(suggest(menu, suppers, february(10), heading: heading))
+  expect with_reasons(suggest(menu, suppers + [misdated], february(10), heading: heading))
+    == with_reasons(suggest(menu, suppers, february(10), heading: heading))
 }
 
 // These work out README.md's order afresh, and don't call `Outlook`.

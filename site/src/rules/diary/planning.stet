@@ -61,9 +61,9 @@ pub fn Diary.swap(edit self, planned_id: Str, dish_id: Str, today: Date) {
   }
 
   at = @plan.find_where(it => it.dish_id == planned_id) else return
-  wanted = find_recipe(@recipes(), dish_id) else return
+  recipe = find_recipe(@recipes(), dish_id) else return
   if is_planned(@plan, dish_id) or @turned_down.has(dish_id) { return }
-  if not wanted.dish.can_be_offered(progress.shown_skills(@suppers)) { return }
+  if not recipe.dish.can_be_offered(progress.shown_skills(@suppers)) { return }
   @plan[at] = Planned { dish_id, day: today }
 }
 
