@@ -1,5 +1,4 @@
 // What a recipe card needs to go in the diary, whether it comes from the form or from a copy.
-import unicode
 import ../book/book
 import ./address { fits_in_address }
 import ./dish { Dish }
@@ -31,24 +30,6 @@ pub fn can_be_card(dish: Dish) -> Bool {
   // A skill that's named twice would make the dish seem bigger than it is.
   is_tagged = not dish.skills.is_empty() and Set.of(dish.skills).size == dish.skills.size
   is_tagged and has_its_own_page(dish) and not dish.name.is_blank()
-}
-
-// What the form tells him, if his card can't be saved beside `dishes`.
-pub fn problem_with(draft: Dish, dishes: [Dish]) -> Text? {
-  // The diary takes whatever the form lets through. He doesn't type the id, or tick a skill twice.
-  claim if result is none
-      and has_its_own_page(draft)
-      and Set.of(draft.skills).size == draft.skills.size {
-    can_be_card(draft)
-  }
-
-  if draft.name.is_blank() { return "Give the dish a name." }
-  name_key = unicode.name_key(draft.name)
-  if dishes.any(it => it.id != draft.id and unicode.name_key(it.name) == name_key) {
-    return "There's already a dish with that name. Add a word to tell them apart, such as whose it is."
-  }
-
-  if draft.skills.is_empty() { "Tick at least one skill." } else { none }
 }
 
 test can_be_card {

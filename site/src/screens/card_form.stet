@@ -5,9 +5,9 @@ import unicode
 import ../book/advice
 import ../book/book
 import ../pictures/dish_picture { DishPicture }
-import ../rules/card { problem_with }
 import ../rules/clues
 import ../rules/dish { Dish }
+import ../rules/forms { Checked, check_card }
 import ../rules/recipe { Picture, Recipe }
 import ../rules/skill { Skill }
 import ../state/kitchen
@@ -57,7 +57,7 @@ view CardForm(original: Recipe, back: Href) {
 
   live spotted = clues.spot_skills(@method)
   live skills = Skill.all.filter(it => @settled.get(it) else @spotted.has(it))
-  live card = Recipe {
+  live draft = Recipe {
     dish: Dish { id: original.dish.id, name: unicode.trim(@name), skills: @skills },
     picture: @picture,
     takes: unicode.trim(@takes),
@@ -71,13 +71,12 @@ view CardForm(original: Recipe, back: Href) {
     await router.ask_before_leaving("Leave without saving this card?")
   }
 
+  fn check() -> Checked<Recipe> { check_card(@draft, kitchen.dishes) }
+
   fn save() {
     @has_tried_saving = true
-    if problem_with(@card.dish, kitchen.dishes) is not none {
-      return Window.scroll_into_view("problem")
-    }
-
-    kitchen.save_card(@opened, @card) catch _ { panic("the form has checked the card") }
+    :ready(card) = check() else return Window.scroll_into_view("problem")
+    kitchen.save_card(@opened, card) catch _ { panic("the form has checked the card") }
     router.replace("/dishes/{original.dish.id}")
   }
 
@@ -102,7 +101,7 @@ view CardForm(original: Recipe, back: Href) {
     </label>
     <SkillPicker skills={@skills} on.toggle={@settled[value] = not @skills.has(value)}/>
     <PicturePicker picture={edit @picture}/>
-    if @has_tried_saving and problem_with(@card.dish, kitchen.dishes) is some(problem) {
+    if @has_tried_saving and check() is :problem(problem) {
       <p class="alert danger" id="problem" role="alert">{problem}</p>
     }
     <footer>

@@ -7,6 +7,7 @@ import unicode
 import widgets/toasts
 import ../parts/dish_picker { DishPicker }
 import ../rules/dish { Dish }
+import ../rules/forms { Checked, SupperDraft, check_supper }
 import ../rules/skill { Skill }
 import ../rules/supper { Outcome, Supper }
 import ../state/calendar
@@ -71,14 +72,13 @@ view SupperForm(
   // He may have blamed a skill, and then changed the dish or how it went.
   live trouble = @suspects.first_where(suspect => suspect == @blamed)
 
-  live problem: Text? = if @picked is none {
-    "Pick the dish that you made."
-  } else if @outcome is none {
-    "Say how it went."
-  } else if @day is some(day) {
-    if day > calendar.today { "That day hasn't come yet." } else { none }
-  } else {
-    "Say which day it was."
+  live draft = SupperDraft {
+    id: @id,
+    dish: @picked,
+    outcome: @outcome,
+    trouble: @trouble,
+    note: unicode.trim(@note),
+    day: @day,
   }
 
   task keep_his_words {
@@ -86,25 +86,16 @@ view SupperForm(
     await router.ask_before_leaving("Leave without saving this supper?")
   }
 
-  fn entry() -> Supper? {
-    made = try @picked
-    Supper {
-      id: @id,
-      day: try @day,
-      dish_id: made.id,
-      dish_name: made.name,
-      skills: made.skills,
-      outcome: try @outcome,
-      trouble: @trouble,
-      note: unicode.trim(@note),
-    }
+  fn check() -> Checked<Supper> {
+    check_supper(@draft, @opened, kitchen.current, calendar.today)
   }
 
   fn save() {
-    // If it can't be saved, `problem` says why.
+    // The check goes by the saved supper, which another tab may have changed while this one slept.
+    store.catch_up()
     @has_tried_saving = true
-    if @problem is not none { Window.scroll_into_view("problem") }
-    kitchen.write(@opened, entry() else return) catch _ { return }
+    :ready(supper) = check() else return Window.scroll_into_view("problem")
+    kitchen.write(@opened, supper) catch _ { panic("the form has checked the supper") }
     if not store.has_save_failed { toasts.show("It's in the diary.", kind: :success) }
     router.replace(back)
   }
@@ -127,7 +118,7 @@ view SupperForm(
       <span class="asks">"Which day was it?"</span>
       <input type="date" max="{calendar.today}" value={edit @day}/>
     </label>
-    if @has_tried_saving and @problem is some(problem) {
+    if @has_tried_saving and check() is :problem(problem) {
       <p class="alert danger" id="problem" role="alert">{problem}</p>
     }
     <footer>

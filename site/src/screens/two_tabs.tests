@@ -1,12 +1,12 @@
 // Two corrections to different parts of a supper or a card must come out the same whether the
 // second form was opened before the first was saved, or after.
 import json
-import test_tabs { BrowserTab, open_tab, role }
+import test_tabs { BrowserTab, css, open_tab, role }
 import ../rules/diary { Diary }
-import ../rules/examples { dish_of }
+import ../rules/examples { dish_of, march }
 import ../rules/recipe { Recipe }
-import ../rules/supper
-import ./visits { lumpy, saved, store_diary }
+import ../rules/supper { Supper }
+import ./visits { diary_text, lumpy, open_stored, saved, store_diary }
 
 with test_tabs
 
@@ -71,4 +71,23 @@ test "a correction to any part of a card outlasts one from a form that was alrea
     :pick(role(:radio, "Beef stew")),
   ]
   expect_neither_is_lost("/dishes/scones/change", corrections, each(0..corrections.size))
+}
+
+test "a form that's open can be saved once another tab has mended its supper's day" {
+  misdated = Supper { ..lumpy, day: march(5) }
+  tab = open_stored("/diary/macaroni-2", diary_text([misdated], []))
+  tab.type("A note for next time", "Stir")
+  store_diary(tab, diary_text([lumpy], []), is_heard: each(true, false))
+  tab.click("Save in the diary")
+  expect saved(tab).suppers == [Supper { ..lumpy, note: "Stir" }] and tab.address() == "/diary"
+}
+
+test "a form that's open is refused once another tab has dated its supper after today" {
+  misdated = Supper { ..lumpy, day: march(5) }
+  tab = open_stored("/diary/macaroni-2", diary_text([lumpy], []))
+  tab.type("A note for next time", "Stir")
+  store_diary(tab, diary_text([misdated], []), is_heard: each(true, false))
+  tab.click("Save in the diary")
+  expect saved(tab).suppers == [misdated] and tab.value("A note for next time") == "Stir"
+  expect tab.texts(css("form .alert")) == ["That day hasn't come yet."]
 }

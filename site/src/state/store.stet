@@ -19,6 +19,9 @@ task keep_unsaved_changes {
   window.on_beforeunload(event => event.prevent_default())
 }
 
+// Takes in any save by another tab that this one didn't hear of.
+pub fn catch_up() { @slot.read_again() }
+
 internal fn change<R: Owned, E>(make_change: pure fn(edit Diary) -> R fails E) -> R {
   @slot.change(saved => {
     var changed = copy saved
