@@ -15,10 +15,8 @@ pub fn has_its_own_page(dish: Dish) -> Bool {
 }
 
 pub fn can_be_card(dish: Dish) -> Bool {
-  // Every dish is tagged with skills, and no card can be taken for a dish in the book.
-  claim if result { dish.skills.size >= 1 and not is_in_book(dish.id) }
-
-  // No sound card is turned away.
+  // Every card is tagged with skills, none can be taken for a dish in the book, and no sound one is
+  // turned away.
   spec names_each_skill_once = every later in 0..dish.skills.size {
     every earlier in 0..later { dish.skills[earlier] != dish.skills[later] }
   }

@@ -90,23 +90,7 @@ fn path_to(goal: Dish, dishes: [Dish], shown: [Skill], turned_down: [Text] = [])
     if is_a_way(way, goal, dishes, shown) { result is not none }
   }
 
-  claim if result is some(steps) { adds_one_skill_each(steps, shown) }
-
-  // Every step is easier than the goal.
-  claim if result is some(steps) {
-    every step in steps { dishes.has(step.dish) and is_easier(step.dish, goal) }
-  }
-
-  // At the end, the goal needs at most one more skill.
-  claim if result is some(steps) {
-    every a in goal.skills {
-      every b in goal.skills {
-        a == b
-          or is_known_by(a, shown, steps, steps.size)
-          or is_known_by(b, shown, steps, steps.size)
-      }
-    }
-  }
+  claim if result is some(steps) { is_a_way(steps, goal, dishes, shown) }
 
   // He's never kept waiting for a dish that he's ready for.
   claim if goal.is_within_reach(shown) { result is some(steps) and steps.is_empty() }

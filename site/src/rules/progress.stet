@@ -61,10 +61,9 @@ pub fn stage(suppers: [Supper], skill: Skill) -> Stage {
 
   days = good_days(suppers, skill)
   if days.size >= days_to_depend_on {
-    // The set's first three days are the three that the claim asks for.
+    // The set's first days are the ones that the claim asks for.
     prove went_well_on(suppers, skill, days.key_at(0))
     prove went_well_on(suppers, skill, days.key_at(1))
-    prove went_well_on(suppers, skill, days.key_at(2))  // This one is only for the reader.
     return :dependable
   }
 
