@@ -19,8 +19,9 @@ pub type Reason =
   | new_dish
   | again
 
-// Where he's heading, and the dish that comes next on the way, which in the end is the goal itself.
-pub data Heading { goal_id: Text, next_id: Text }
+// The dish that he misses, and the one that comes next on the way, which in the end is the goal
+// itself.
+pub data Aim { goal_id: Text, next_id: Text }
 
 // What the diary says about how things stand, which is worked out once for all the dishes.
 pub type Outlook {
@@ -29,10 +30,10 @@ pub type Outlook {
   shaky: List<Skill>,
   had_a_bad_night: Bool,
   needs_a_breather: Bool,
-  heading: Heading?,
+  aim: Aim?,
 }
 
-pub fn Outlook.new(suppers: [Supper], today: Date, heading: Heading?) -> Outlook {
+pub fn Outlook.new(suppers: [Supper], today: Date, aim: Aim?) -> Outlook {
   shown = progress.shown_skills(suppers)
   unsettled = shown.filter(skill => progress.stage(suppers, skill) != :dependable)
   latest = history.latest(suppers, today)
@@ -44,14 +45,14 @@ pub fn Outlook.new(suppers: [Supper], today: Date, heading: Heading?) -> Outlook
     shaky: shown.filter(skill => progress.wants_practice(suppers, skill, today)),
     had_a_bad_night: latest?.outcome == :badly,
     needs_a_breather: shown.size > shown_earlier.size and unsettled.size >= skills_in_the_air,
-    heading,
+    aim,
   }
 }
 
 // `last_time` is the latest supper at which he made the dish.
 pub fn Outlook.reason_for(self, dish: Dish, last_time: Supper?) -> Reason {
-  if @heading is some(heading) and heading.next_id == dish.id {
-    return if heading.goal_id == dish.id { :missed } else { :on_the_path }
+  if @aim is some(aim) and aim.next_id == dish.id {
+    return if aim.goal_id == dish.id { :missed } else { :on_the_path }
   }
 
   if not dish.new_skills(@shown).is_empty() { return :new_skill }

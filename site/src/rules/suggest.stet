@@ -4,7 +4,7 @@ import ./behind { Behind }
 import ./dish { Dish }
 import ./history
 import ./progress
-import ./reason { Heading, Outlook, Reason }
+import ./reason { Aim, Outlook, Reason }
 import ./skill { Skill }
 import ./supper { Supper }
 
@@ -49,7 +49,7 @@ pub fn suggest(
   dishes: [Dish],
   suppers: [Supper],
   today: Date,
-  heading: Heading? = none,
+  aim: Aim? = none,
   chosen: Text? = none,
   behind: [Behind] = [],
   planned: [Text] = [],
@@ -115,7 +115,7 @@ pub fn suggest(
   claim if any dish in dishes { dish.skills.size == 1 } { not result.is_empty() }
 
   shown = progress.shown_skills(suppers)
-  outlook = Outlook(suppers, today, heading)
+  outlook = Outlook(suppers, today, aim)
   var within_reach = List<Suggestion>()
   for dish in dishes {
     if not dish.can_be_offered(shown) { continue }

@@ -25,22 +25,22 @@ test "a new skill comes first, the reasons take turns, and last night's dish com
 }
 
 test "the next dish on the path comes before other new skills" {
-  heading = Heading { goal_id: "pie", next_id: "mash" }
-  expect with_reasons(suggest(menu, [made(1, eggs)], february(2), heading: heading))[0]
+  aim = Aim { goal_id: "pie", next_id: "mash" }
+  expect with_reasons(suggest(menu, [made(1, eggs)], february(2), aim: aim))[0]
     == ("mash", :on_the_path)
 }
 
 test "a step that didn't work is offered again after two days' rest" {
-  heading = Heading { goal_id: "pie", next_id: "mash" }
+  aim = Aim { goal_id: "pie", next_id: "mash" }
   suppers = [made(1, eggs), made(2, mash, outcome: :so_so)]
-  expect suggest(menu, suppers, february(4), heading: heading)[0].dish == salad
-  expect suggest(menu, suppers, february(5), heading: heading)[0].dish == mash
+  expect suggest(menu, suppers, february(4), aim: aim)[0].dish == salad
+  expect suggest(menu, suppers, february(5), aim: aim)[0].dish == mash
 }
 
 test "once tonight's supper is written, a dish's rest is counted up to tomorrow" {
-  heading = Heading { goal_id: "pie", next_id: "mash" }
+  aim = Aim { goal_id: "pie", next_id: "mash" }
   suppers = [made(1, eggs), made(2, mash, outcome: :so_so), made(4, pasta)]
-  expect suggest(menu, suppers, february(4), heading: heading)[0].dish == mash
+  expect suggest(menu, suppers, february(4), aim: aim)[0].dish == mash
 }
 
 test "a bad night is followed by something that has gone well" {
@@ -125,9 +125,9 @@ test "a supper from after today that shows nothing new leaves the suggestions as
     + past.map(((which, how, day)) => made(4 + day % 6, menu[which % menu.size], outcome: how))
   what = if outcome == :well { pasta } else { menu[at % menu.size] }
   misdated = made(20, what, outcome: outcome)
-  heading = Heading { goal_id: "pie", next_id: "mash" }
-  expect with_reasons(suggest(menu, suppers + [misdated], february(10), heading: heading))
-    == with_reasons(suggest(menu, suppers, february(10), heading: heading))
+  aim = Aim { goal_id: "pie", next_id: "mash" }
+  expect with_reasons(suggest(menu, suppers + [misdated], february(10), aim: aim))
+    == with_reasons(suggest(menu, suppers, february(10), aim: aim))
 }
 
 // These work out README.md's order afresh, and don't call `Outlook`.
@@ -161,12 +161,12 @@ test "whatever he has cooked, the best of each kind leads in order, and resting 
   suppers =
     past.map(((which, how, day)) => made(1 + day % 9, menu[which % menu.size], outcome: how))
   today = february(10)
-  heading = Heading { goal_id: "pie", next_id: menu[next % menu.size].id }
-  dishes = suggest(menu, suppers, today, heading: heading).map(it => it.dish)
+  aim = Aim { goal_id: "pie", next_id: menu[next % menu.size].id }
+  dishes = suggest(menu, suppers, today, aim: aim).map(it => it.dish)
   rested =
     dishes.filter(dish => not suppers.any(it => it.dish_id == dish.id and it.day >= february(8)))
   expect dishes.starts_with(rested)
 
-  places = rested.map(dish => place_of(dish, suppers, heading.next_id, today))
+  places = rested.map(dish => place_of(dish, suppers, aim.next_id, today))
   expect places.starts_with(Set.of(places).keys().sorted())
 }

@@ -34,6 +34,7 @@ pub view Frame(children: view()) {
     </header>
     <main class="flow">
       <Warnings/>
+      if kitchen.is_sample { <SampleBanner/> }
       children()
     </main>
     <toasts.ToastList/>
@@ -52,21 +53,22 @@ view Warnings() {
     </p>
   }
   <DamagedDiary/>
-  if kitchen.is_sample {
-    <aside class="row sample">
-      <p>
-        <strong>"This is Walter's diary, a sample."</strong>" Try anything. Nothing here is saved."
-      </p>
-      <button
-        on.click={
-          kitchen.close_sample()
-          router.push("/")
-        }
-      >
-        "Go to my own diary"
-      </button>
-    </aside>
-  }
+}
+
+view SampleBanner() {
+  <aside class="row sample">
+    <p>
+      <strong>"This is Walter's diary, a sample."</strong>" Try anything. Nothing here is saved."
+    </p>
+    <button
+      on.click={
+        kitchen.close_sample()
+        router.push("/")
+      }
+    >
+      "Go to my own diary"
+    </button>
+  </aside>
 }
 
 fn is_under(section: Str) -> Bool { (router.segments().first() else "") == section }

@@ -9,7 +9,7 @@ import ../rules/path { Stop }
 import ../rules/place
 import ../rules/plan { SupperCount }
 import ../rules/progress
-import ../rules/reason { Heading }
+import ../rules/reason { Aim }
 import ../rules/recipe { Picture, Recipe, find_recipe }
 import ../rules/shopping { Row }
 import ../rules/suggest
@@ -52,7 +52,7 @@ pub live suggestions = suggest.suggest(
   @dishes,
   @suppers,
   calendar.today,
-  heading: heading(),
+  aim: aim(),
   chosen: @current.chosen_id(calendar.today),
   behind: @current.behind,
   planned: @current.plan.map(it => it.dish_id),
@@ -62,8 +62,8 @@ pub live suggestions = suggest.suggest(
 pub live places = place.places(@current, calendar.today)
 pub live shopping_list = shopping.list_for(@current)
 
-fn heading() -> Heading? {
-  Heading { goal_id: (try @goal).id, next_id: (try @stops.first()).dish.id }
+fn aim() -> Aim? {
+  Aim { goal_id: (try @goal).id, next_id: (try @stops.first()).dish.id }
 }
 
 pub fn recipe_for(dish_id: Str) -> Recipe? { find_recipe(@recipes, dish_id) }
