@@ -233,12 +233,5 @@ pub proof fn there_is_always_a_path(
   claim if stops(goal, dishes, shown, turned_down: turned_down) returns ahead { ahead is not none }
 
   // The book teaches every skill, and his cards only add to it.
-  prove every skill: Skill { teaches(dishes, skill) } by {
-    more_dishes_teach_no_less(book.dishes, dishes, skill)
-  }
-}
-
-proof fn more_dishes_teach_no_less(fewer: [Dish], more: [Dish], skill: Skill) {
-  require every dish in fewer { more.has(dish) }
-  claim if teaches(fewer, skill) { teaches(more, skill) }
+  prove every skill: Skill { teaches(dishes, skill) }
 }
